@@ -1,0 +1,45 @@
+// A diary's day, which is 144 slots of ten minutes.
+
+pub const slot_minutes = 10
+pub const slots_per_day = 144
+pub const minutes_per_day = 1440
+
+// Positions in the rules' lists of activities and places.
+pub type ActivityId = Size
+pub type PlaceId = Size
+
+// A boundary between slots, counted from the start of the diary's day.
+pub type Time = Int where 0 <= it <= slots_per_day
+
+// Converts between slots and times of day. Many surveys start their day at 04:00.
+pub type DayClock { start: Time }
+
+// Returns none unless the text is a time such as 04:00 or 7:30, on a multiple of ten minutes.
+fn slots_after_midnight(text: Str) -> Time? {
+  (hour_digits, some(minute_digits)) = text.cut(':') else return none
+  if hour_digits.size > 2 or minute_digits.size != 2 { return none }
+  hour = Int(try hour_digits.parse_digits(10))
+  minute = Int(try minute_digits.parse_digits(10))
+  if minute >= 60 or minute % slot_minutes != 0 { return none }
+  Time.of((hour * 60 + minute) / slot_minutes)
+}
+
+pub fn DayClock.starting_at(text: Str) -> DayClock? {
+  DayClock { start: try slots_after_midnight(text) }
+}
+
+// The time at which the day starts and ends is its first boundary here.
+pub fn DayClock.read_start(self, text: Str) -> Time? {
+  ((try slots_after_midnight(text)) - @start).floor_mod(slots_per_day)
+}
+
+// The time at which the day starts and ends is its last boundary here.
+pub fn DayClock.read_end(self, text: Str) -> Time? {
+  time = try @read_start(text)
+  if time == 0 { slots_per_day } else { time }
+}
+
+pub fn DayClock.show(self, time: Time) -> Text {
+  minutes = (@start + time) % slots_per_day * slot_minutes
+  "{(minutes / 60).zero_pad(2)}:{(minutes % 60).zero_pad(2)}"
+}

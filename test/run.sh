@@ -1,0 +1,7 @@
+#!/bin/sh
+# Runs the built program, $PROGRAM, on the example.
+set -eu
+example=$(dirname "$0")/../example
+
+"$PROGRAM" --help | grep -q usage
+"$PROGRAM" "$example/rules.json" | grep -q 'Activities: 7'
