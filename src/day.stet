@@ -43,3 +43,34 @@ pub fn DayClock.show(self, time: Time) -> Text {
   minutes = (@start + time) % slots_per_day * slot_minutes
   "{(minutes / 60).zero_pad(2)}:{(minutes % 60).zero_pad(2)}"
 }
+
+// All that a diary says about one slot.
+pub type Doing = at(activity: ActivityId, place: PlaceId) | travel(activity: ActivityId)
+
+pub fn Doing.activity(self) -> ActivityId {
+  match self {
+    :at(activity, _) | :travel(activity) => activity
+  }
+}
+
+// Every slot that isn't `known` is part of a gap.
+pub type Slot = known(Doing) | only_activity(ActivityId) | only_place(PlaceId) | blank
+
+pub fn Slot.activity(self) -> ActivityId? {
+  match self {
+    :known(doing) => doing.activity()
+    :only_activity(activity) => activity
+    :only_place(_) | :blank => none
+  }
+}
+
+pub fn Slot.place(self) -> PlaceId? {
+  match self {
+    :known(:at(_, place)) | :only_place(place) => place
+    :known(:travel(_)) | :only_activity(_) | :blank => none
+  }
+}
+
+pub type Day = List<Slot> where it.size == slots_per_day
+
+pub fn is_complete(slots: [Slot]) -> Bool { slots.all(slot => slot is :known(_)) }

@@ -1,27 +1,31 @@
 // These tests run the real main on a simulated machine.
 import server/scenarios { CommandResult, run_command, write_file }
+import ./samples { diaries_csv, rules_json }
 
-const example_rules: [u8] = embed "../example/rules.json"
+const command = "rules.json diaries.csv"
 
 fn with_example(scene: fn()) {
-  scenarios.run(main, autostart: false, files: [("rules.json", example_rules)], scene)
+  files = [("rules.json", rules_json), ("diaries.csv", diaries_csv.bytes)]
+  scenarios.run(main, autostart: false, files: files, scene)
+}
+
+fn failure(exit_code: Int, message: Str) -> CommandResult {
+  CommandResult { exit_code, stderr: "daygaps: {message}\n" }
 }
 
 test "the example" with scenarios {
   with_example(() => {
-    expect run_command("rules.json") == CommandResult { stdout: "Activities: 7\n" }
+    expect run_command(command) == CommandResult { stdout: "Diaries: 5, of which 3 complete\n" }
   })
 }
 
 test "a mistake in an input exits with 1, and a missing input with 2" with scenarios {
   with_example(() => {
-    write_file("bad.json", example_rules.replace(`["shop"]`, `["mall"]`))
-    expect run_command("bad.json") == CommandResult {
-      exit_code: 1,
-      stderr: "daygaps: bad.json: \"mall\" isn't one of the places\n",
-    }
-
-    expect run_command("x")
-      == CommandResult { exit_code: 2, stderr: "daygaps: \"x\": no such file or folder\n" }
+    write_file("diaries.csv", diaries_csv.replace("walk", "run"))
+    expect run_command(command)
+      == failure(1, `diaries.csv: line 20: the rules have no activity "run"`)
+    write_file("rules.json", rules_json.replace(`["shop"]`, `["mall"]`))
+    expect run_command(command) == failure(1, `rules.json: "mall" isn't one of the places`)
+    expect run_command("x diaries.csv") == failure(2, `"x": no such file or folder`)
   })
 }

@@ -4,4 +4,4 @@ set -eu
 example=$(dirname "$0")/../example
 
 "$PROGRAM" --help | grep -q usage
-"$PROGRAM" "$example/rules.json" | grep -q 'Activities: 7'
+"$PROGRAM" "$example/rules.json" "$example/diaries.csv" | grep -q 'Diaries: 5'

@@ -1,0 +1,50 @@
+import ./samples { bus, diaries_csv, eat, example_rules, home, sleep }
+
+fn read_rows(rows: Str) -> List<Diary> {
+  read_diaries("diary,start,end,activity,place\n{rows}", example_rules())
+}
+
+fn refusal(rows: Str) -> Text {
+  _ = read_rows(rows) catch e { return e.message }
+  "accepted"
+}
+
+test "the example has each kind of slot" {
+  diaries = read_diaries(diaries_csv, example_rules())
+  expect diaries.map(diary => diary.id).join(" ") == "ann bo cy dee eli"
+  dee = diaries[3].slots
+  expect dee[14] == :known(:at(sleep, home)) and dee[15] == :blank
+  expect dee[48] == :only_activity(eat)
+  expect dee[78] == :known(:travel(bus)) and dee[81] == :only_place(home)
+}
+
+test "rows may come in any order, and one may cover the whole day" {
+  diaries = read_rows("a,03:50,04:00,bus,\nb,04:00,04:00,sleep,home\na,04:00,04:10,,\n")
+  expect diaries[0].slots == List.filled(143, Slot.blank) + [Slot.known(:travel(bus))]
+  expect diaries[1].slots.all(slot => slot == :known(:at(sleep, home)))
+}
+
+test "columns are found by name, and cells are trimmed" {
+  text = "\u{feff}Place, Activity,age,end,start,diary\r\n home , eat,41,4:10,4:00, a\r\n"
+  [diary] = read_diaries(text, example_rules()) else panic("there's one diary")
+  expect diary.id == "a" and diary.slots[0] == :known(:at(eat, home))
+}
+
+test "mistakes in the diaries are named" {
+  expect refusal(",04:00,05:00,eat,home") == "line 2: the diary has no id"
+  expect refusal("a,04:00,05:05,eat,home")
+    == `line 2: "05:05" isn't a time in tens of minutes, such as 07:30`
+  expect refusal("a,23:00,07:00,sleep,home")
+    == "line 2: the end has to be after the start, in a day that starts at 04:00"
+  expect refusal("a,05:00,05:00,eat,home").starts_with("line 2: the end has to be after")
+  expect refusal("a,04:00,05:00,,\na,04:50,06:00,eat,home")
+    == `line 3: "a" already has a row for 04:50`
+  expect refusal("a,04:00,05:00,swim,home") == `line 2: the rules have no activity "swim"`
+  expect refusal("a,04:00,05:00,eat,pool") == `line 2: the rules have no place "pool"`
+  expect refusal("a,04:00,05:00,bus,home")
+    == `line 2: "bus" is travel, so its place has to be empty`
+  expect refusal("a,04:00").ends_with("cells than the header, on line 2")
+  expect read_diaries("diary,start,end,activity\n", example_rules()) fails DiaryError {
+    message: `there's no column named "place"`,
+  }
+}
