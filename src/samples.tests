@@ -1,4 +1,5 @@
 // The example's rules and diaries, for tests to share.
+import ./day { Slot }
 import ./rules { Rules }
 
 pub const rules_json: [u8] = embed "../example/rules.json"
@@ -21,3 +22,23 @@ pub const home = 0
 pub const garden = 1
 pub const office = 2
 pub const shop = 3
+
+table slot_of(letter: u8) -> Slot {
+  's'  => :known(:at(sleep, home))
+  'e'  => :known(:at(eat, home))
+  'l'  => :known(:at(leisure, home))
+  'g'  => :known(:at(leisure, garden))
+  'w'  => :known(:at(work, office))
+  'p'  => :known(:at(shopping, shop))
+  'f'  => :known(:travel(walk))
+  'b'  => :known(:travel(bus))
+  'z'  => :known(:at(sleep, office))  // The rules don't allow this.
+  'E'  => :only_activity(eat)
+  'W'  => :only_activity(work)
+  'H'  => :only_place(home)
+  '.'  => :blank
+  else => panic("no slot has that letter")
+}
+
+// Returns a slot for each letter.
+pub fn slots_of(letters: Str) -> List<Slot> { letters.bytes.map(letter => slot_of(letter)) }

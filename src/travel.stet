@@ -1,5 +1,5 @@
 // How much travel each change of place requires.
-import ./day { PlaceId, Time }
+import ./day { Doing, PlaceId, Slot, Time }
 
 // `slots[from][to]` is the least number of slots that the journey takes.
 pub type Journeys { pub readonly slots: List<List<Time>> }
@@ -25,4 +25,72 @@ pub fn Journeys.new(take slots: List<List<Time>>) -> Journeys {
   }
 
   Journeys { slots }
+}
+
+// For each place, the slots of travel that someone still needs before they can be there. This is
+// all that the rest of a day has to know about its earlier places.
+pub type Owed = List<Time>
+
+// Someone whose earlier places aren't known may be anywhere.
+pub fn Journeys.nothing_owed(self) -> Owed { List.filled(@slots.size, Time(0)) }
+
+// Returns what's owed after one more slot, or none if they can't have reached its place yet.
+pub fn Journeys.step(self, owed: Owed, doing: Doing) -> Owed? {
+  match doing {
+    :travel(_) => owed.map(slots => Time(max(slots - 1, 0)))
+    :at(_, place) => if owed[place] == 0 { @slots[place] } else { none }
+  }
+}
+
+spec fn Journeys.required(self, from: Int, to: Int) -> Int {
+  if 0 <= from < @slots.size and 0 <= to < @slots.size { @slots[from][to] } else { 0 }
+}
+
+spec fn travel_before(slots: [Slot], time: Int) -> Int {
+  slots.first_items(max(time, 0)).count(slot => slot is :known(:travel(_)))
+}
+
+// The travel that's missing if someone is at `to` at this time, given where they were `earlier`.
+spec fn Journeys.shortfall(self, slots: [Slot], earlier: Int, time: Int, to: Int) -> Int {
+  if slots.get(earlier) is some(:known(:at(_, from))) {
+    @required(from, to) - (travel_before(slots, time) - travel_before(slots, earlier))
+  } else {
+    0
+  }
+}
+
+// Between any two slots that have places, there's as much travel as those places require.
+pub spec fn Journeys.has_required_travel(self, slots: [Slot]) -> Bool {
+  every time in 0..slots.size, earlier in 0..time {
+    if slots[time] is :known(:at(_, to)) { @shortfall(slots, earlier, time, to) <= 0 }
+  }
+}
+
+pub fn Journeys.allows(self, slots: [Slot]) -> Bool {
+  require every slot in slots { slot is :known(_) }
+  claim result == @has_required_travel(slots)
+
+  var owed = @nothing_owed()
+  spec var latest = 0  // The latest slot that has a place, if there is one.
+  for time, slot in slots {
+    invariant owed.size == @slots.size and 0 <= latest <= time
+    invariant every done in 0..time, earlier in 0..done {
+      if slots[done] is :known(:at(_, to)) { @shortfall(slots, earlier, done, to) <= 0 }
+    }
+
+    invariant every to in 0..owed.size, earlier in 0..time {
+      @shortfall(slots, earlier, time, to) <= owed[to]
+    }
+
+    invariant every to in 0..owed.size {
+      owed[to] == 0 or (latest < time and owed[to] == @shortfall(slots, latest, time, to))
+    }
+
+    :known(doing) = slot else panic("every slot is known")
+    prove travel_before(slots, time + 1) == travel_before(slots, time) + Int(doing is :travel(_))
+    owed = @step(owed, doing) else return false
+    spec latest = if doing is :at(_, _) { time } else { latest }
+  }
+
+  true
 }
