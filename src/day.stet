@@ -74,3 +74,30 @@ pub fn Slot.place(self) -> PlaceId? {
 pub type Day = List<Slot> where it.size == slots_per_day
 
 pub fn is_complete(slots: [Slot]) -> Bool { slots.all(slot => slot is :known(_)) }
+
+// Whether this is everything that the slot records, and perhaps more.
+pub fn Doing.agrees_with(self, slot: Slot) -> Bool {
+  match slot {
+    :known(doing) => self == doing
+    :only_activity(activity) => @activity() == activity
+    :only_place(place) => self is :at(_, here) and here == place
+    :blank => true
+  }
+}
+
+// The slots from `start` up to `end`.
+pub data Span { start: Time, end: Time } where start < end
+
+pub fn Span.minutes(self) -> Int { (@end - @start) * slot_minutes }
+
+// Returns the longest runs of times within the span that pass the test.
+pub fn Span.runs(self, is_in: fn(Time) -> Bool) -> List<Span> {
+  var runs = List<Span>(), start = @start
+  for time in @start..=@end {
+    if time < @end and is_in(time) { continue }
+    if start < time { runs.push(Span { start, end: time }) }
+    if time < @end { start = time + 1 }
+  }
+
+  runs
+}

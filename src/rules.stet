@@ -1,6 +1,6 @@
 // The analyst's rules: where each activity can happen, and which changes of place require travel.
 import json { Json }
-import ./day { ActivityId, DayClock, PlaceId, Time, minutes_per_day, slot_minutes }
+import ./day { ActivityId, DayClock, Doing, PlaceId, Slot, Time, minutes_per_day, slot_minutes }
 import ./travel { Journeys, Shortcut }
 
 // Travel happens between places, so it has none of its own.
@@ -52,6 +52,23 @@ pub fn Rules.find_activity(self, name: Str) -> ActivityId? {
 }
 
 pub fn Rules.find_place(self, name: Str) -> PlaceId? { @places.find_where(place => place == name) }
+
+// Every activity in every place where it can happen, in the order of the rules file.
+pub fn Rules.allowed(self) -> List<Doing> {
+  var doings = List<Doing>()
+  for id, activity in @activities {
+    if activity.is_travel { doings.push(:travel(id)) }
+    for place in activity.places { doings.push(:at(id, place)) }
+  }
+
+  doings
+}
+
+// What someone may have been doing in this slot. What they recorded stands, whatever the rules say.
+pub fn Rules.choices(self, slot: Slot) -> List<Doing> {
+  if slot is :known(doing) { return [doing] }
+  @allowed().filter(doing => doing.agrees_with(slot))
+}
 
 fn refuse_repeats(noun: Str, names: [Name]) {
   var seen = Set<Text>()

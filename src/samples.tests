@@ -1,5 +1,5 @@
 // The example's rules and diaries, for tests to share.
-import ./day { Slot }
+import ./day { Day, Slot }
 import ./rules { Rules }
 
 pub const rules_json: [u8] = embed "../example/rules.json"
@@ -42,3 +42,9 @@ table slot_of(letter: u8) -> Slot {
 
 // Returns a slot for each letter.
 pub fn slots_of(letters: Str) -> List<Slot> { letters.bytes.map(letter => slot_of(letter)) }
+
+// Returns a day with these slots from `start` on, where the first and last of them fill the rest.
+pub fn day_of(letters: Str, start: Int = 30) -> Day {
+  slots = slots_of(letters)
+  List.filled_by(144, time => slots[(time - start).clamp(0, slots.size - 1)])
+}

@@ -1,0 +1,71 @@
+// Finds a day's gaps, and decides from the rules alone which of them can be filled.
+import ./day { Day, Doing, PlaceId, Slot, Span, slots_per_day }
+import ./rules { Rules }
+
+// An anchor is a slot with both its activity and its place recorded. What's valid after one doesn't
+// depend on anything before it.
+pub fn is_anchor(slot: Slot) -> Bool { slot is :known(:at(_, _)) }
+
+pub spec fn is_between_anchors(recorded: [Slot], span: Span) -> Bool {
+  span.end <= recorded.size
+    and (span.start == 0 or recorded[span.start] is :known(:at(_, _)))
+    and (span.end == recorded.size or recorded[span.end - 1] is :known(:at(_, _)))
+    and every time in span.start + 1..span.end - 1 { recorded[time] is not :known(:at(_, _)) }
+}
+
+// A stretch runs from one anchor to the next, or to an end of the day, and has a gap in it. It
+// includes its anchors. Its gaps have only recorded travel between them, so they share one journey.
+pub fn find_stretches(recorded: Day) -> List<Span> {
+  claim every stretch in result { is_between_anchors(recorded, stretch) }
+  claim every time, slot in recorded {
+    slot is :known(_) or any stretch in result { stretch.start <= time < stretch.end }
+  }
+
+  var stretches = List<Span>(), start = 0, has_gap = false
+  for time, slot in recorded {
+    if slot is not :known(_) { has_gap = true }
+    if is_anchor(slot) {
+      if has_gap { stretches.push(Span { start, end: time + 1 }) }
+      start = time
+      has_gap = false
+    }
+  }
+
+  if has_gap { stretches.push(Span { start, end: slots_per_day }) }
+  stretches
+}
+
+pub table Reason | text: Str {
+  no_activity    | "no activity can happen where the diary requires"
+  no_travel      | "the required travel doesn't fit"
+}
+
+// Returns why a stretch has no valid filling, or none if it has one.
+pub fn obstacle(rules: Rules, stretch: [Slot]) -> Reason? {
+  var reachable = Set.of([rules.journeys.nothing_owed()])
+  for slot in stretch {
+    choices = one_for_each_place(rules.choices(slot))
+    if choices.is_empty() { return :no_activity }
+    reachable = Set.of(
+      reachable.keys()
+        .flat_map(owed => choices.filter_map(doing => rules.journeys.step(owed, doing)))
+    )
+    if reachable.is_empty() { return :no_travel }
+  }
+
+  none
+}
+
+// The rule on travel can't tell two activities in one place apart, or two ways to travel.
+fn one_for_each_place(doings: [Doing]) -> List<Doing> {
+  Map.of(doings, doing => (Slot.known(doing).place(), doing)).values()
+}
+
+// A gap that nothing can explain, with the places recorded at each end of its stretch.
+pub data Review { gap: Span, from: PlaceId?, to: PlaceId?, reason: Reason }
+
+pub fn reviews_in(recorded: Day, stretch: Span, reason: Reason) -> List<Review> {
+  from = recorded[stretch.start].place()
+  to = recorded[stretch.end - 1].place()
+  stretch.runs(time => recorded[time] is not :known(_)).map(gap => Review { gap, from, to, reason })
+}

@@ -1,0 +1,51 @@
+import ./oracle { valid_fillings }
+import ./samples { day_of, example_rules, home, office, rules_json, slots_of }
+
+fn span(start: Int, end: Int) -> Span { Span { start, end } }
+
+test "a stretch reaches through recorded travel to the nearest anchors" {
+  expect find_stretches(day_of("sbbbw")) == []
+  expect find_stretches(day_of("s.b.bw.w")) == [span(30, 36), span(35, 38)]
+  expect find_stretches(day_of(".bsH")) == [span(0, 33), span(32, 144)]
+  expect find_stretches(day_of(".")) == [span(0, 144)]
+}
+
+test "a gap needs room for its journey" {
+  rules = example_rules()
+  expect obstacle(rules, slots_of("s...w")) is none
+  expect obstacle(rules, slots_of("s.b.w")) is none
+  expect obstacle(rules, slots_of("s..w")) == :no_travel
+  expect obstacle(rules, slots_of("s..E..w")) == :no_travel  // Nobody can eat at the shop.
+  expect obstacle(rules, slots_of("sE...w")) is none
+}
+
+test "a place that has no activity can't be explained" {
+  rules = Rules.parse(rules_json.replace(`["shop"]`, `["office"]`))
+  expect obstacle(rules, [:only_place(3)]) == :no_activity
+}
+
+test "each gap in a stretch is listed" {
+  expect reviews_in(day_of("s.bHw"), span(30, 35), :no_travel) == [
+    Review { gap: span(31, 32), from: home, to: office, reason: :no_travel },
+    Review { gap: span(33, 34), from: home, to: office, reason: :no_travel },
+  ]
+}
+
+test "a small stretch has an obstacle exactly when it has no valid filling" {
+  rules = example_rules()
+  ends = ["", "s", "w", "p"]
+  middles = ["", ".", "b", "E", "W", "H"]
+  for first in ends {
+    for last in ends {
+      for a in middles {
+        for b in middles {
+          for letters in ["{first}.{a}{b}{last}", "{first}{a}E{b}{last}", "{first}{a}{b}H{last}"] {
+            slots = slots_of(letters)
+            expect (letters, obstacle(rules, slots) is none)
+              == (letters, not valid_fillings(slots).is_empty())
+          }
+        }
+      }
+    }
+  }
+}

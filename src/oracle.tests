@@ -1,0 +1,69 @@
+// A slow and obvious version of the rules for example/rules.json, which shares no logic with the
+// program.
+import ./day { Doing, Slot }
+import ./samples { bus, eat, garden, home, leisure, office, shop, shopping, sleep, walk, work }
+
+pub const allowed: List<Doing> = [
+  :at(sleep, home),
+  :at(eat, home),
+  :at(eat, garden),
+  :at(eat, office),
+  :at(work, office),
+  :at(shopping, shop),
+  :at(leisure, home),
+  :at(leisure, garden),
+  :travel(walk),
+  :travel(bus),
+]
+
+fn minutes_apart(a: Int, b: Int) -> Int {
+  pair = (min(a, b), max(a, b))
+  if pair == (home, office) or pair == (garden, office) { return 30 }
+  if pair == (home, shop) or pair == (garden, shop) { return 10 }
+  if pair == (office, shop) { 20 } else { 0 }
+}
+
+pub fn activity_of(doing: Doing) -> Int {
+  match doing {
+    :at(activity, _) | :travel(activity) => activity
+  }
+}
+
+fn candidates(slot: Slot) -> List<Doing> {
+  match slot {
+    :known(doing) => [doing]
+    :only_activity(activity) => allowed.filter(doing => activity_of(doing) == activity)
+    :only_place(place) => allowed.filter(doing => doing is :at(_, here) and here == place)
+    :blank => allowed
+  }
+}
+
+// Looks back from the last slot that's been chosen, as far as a slot that was wholly recorded at a
+// place. A move is only the filling's doing if some slot along it was filled.
+fn arrives_in_time(recorded: [Slot], chosen: [Doing]) -> Bool {
+  last = chosen.size - 1
+  :at(_, to) = chosen[last] else return true
+  var minutes = 0, is_filled = recorded[last] is not :known(_)
+  for time in reverse 0..last {
+    if recorded[time] is not :known(_) { is_filled = true }
+    match chosen[time] {
+      :travel(_) => minutes += 10
+      :at(_, from) => if is_filled and minutes < minutes_apart(from, to) { return false }
+    }
+
+    if recorded[time] is :known(:at(_, _)) { break }
+  }
+
+  true
+}
+
+pub fn valid_fillings(recorded: [Slot]) -> List<List<Doing>> {
+  var fillings: List<List<Doing>> = [[]]
+  for slot in recorded {
+    fillings = fillings
+      .flat_map(chosen => candidates(slot).map(doing => chosen + [doing]))
+      .filter(chosen => arrives_in_time(recorded, chosen))
+  }
+
+  fillings
+}
