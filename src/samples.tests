@@ -1,5 +1,6 @@
 // The example's rules and diaries, for tests to share.
 import ./day { Day, Slot }
+import ./diaries { Diary, read_diaries }
 import ./rules { Rules }
 
 pub const rules_json: [u8] = embed "../example/rules.json"
@@ -48,3 +49,9 @@ pub fn day_of(letters: Str, start: Int = 30) -> Day {
   slots = slots_of(letters)
   List.filled_by(144, time => slots[(time - start).clamp(0, slots.size - 1)])
 }
+
+pub fn example_diaries() -> List<Diary> {
+  read_diaries(diaries_csv, example_rules()) catch _ { panic("the example's diaries are valid") }
+}
+
+pub fn is_near(actual: F64, expected: F64) -> Bool { (actual - expected).abs() <= 1e-10 * expected }

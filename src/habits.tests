@@ -1,0 +1,63 @@
+import ./samples {
+  bus, day_of, eat, example_diaries, example_rules, home, is_near, office, shop, shopping, sleep,
+  work,
+}
+
+fn learn_from(days: [Str]) -> Habits {
+  Habits.learn(example_rules(), days.map(letters => Diary { id: letters, slots: day_of(letters) }))
+}
+
+fn chance(weight: Weight) -> F64 { weight.share_of(Weight.one()) }
+
+fn Habits.chance_of(self, from: Doing, to: Doing) -> F64 {
+  chance(@successions[@kind_of(from)][@kind_of(to)])
+}
+
+// Of the 6 episodes, 4 are sleep and 2 are meals. The rules allow 10 kinds.
+test "successions, worked out by hand" {
+  habits = learn_from(["sees", "seees"])
+  expect is_near(habits.chance_of(:at(sleep, home), :at(eat, home)), (2.0 + 3.0 / 12.0) / 3.0)
+  expect is_near(habits.chance_of(:at(eat, home), :at(sleep, home)), (2.0 + 5.0 / 14.0) / 3.0)
+  expect is_near(habits.chance_of(:at(eat, home), :travel(bus)), 1.0 / 14.0 / 3.0)
+  expect is_near(habits.chance_of(:at(work, office), :at(sleep, home)), 5.0 / 16.0)
+  expect habits.chance_of(:at(eat, home), :at(eat, home)) == 0.0
+  expect is_near(chance(habits.openings[0]), (2.0 + 5.0 / 16.0) / 3.0)
+}
+
+// The meals stopped twice and went on 3 times, so overall the chance of stopping is 2.5 / 6.
+test "lengths, worked out by hand" {
+  meals = learn_from(["sees", "seees"]).lengths[eat]
+  overall = 2.5 / 6.0
+  (first, second, third) = (overall / 3.0, (1.0 + overall) / 3.0, (1.0 + overall) / 2.0)
+  fourth_reached = (1.0 - first) * (1.0 - second) * (1.0 - third)
+  expect is_near(chance(meals.exactly[1]), first)
+  expect is_near(chance(meals.exactly[2]), (1.0 - first) * second)
+  expect is_near(chance(meals.at_least[4]), fourth_reached)
+  expect is_near(chance(meals.exactly[4]), fourth_reached * overall)
+}
+
+// Each day has 31 slots of sleep, a meal, and 111 slots of sleep that the day's end cuts short.
+test "the ends of the day don't count as the ends of a sleep" {
+  habits = learn_from(List.filled(20, "sees"[..]))
+  expect chance(habits.opening_lengths[sleep].exactly[31]) > 0.9
+  expect chance(habits.lengths[sleep].exactly[31]) < 0.001
+  expect chance(habits.lengths[sleep].exactly[111]) < 0.001
+}
+
+test "the chances of an activity's lengths add up to one" {
+  habits = Habits.learn(example_rules(), example_diaries())
+  for lengths in habits.lengths + habits.opening_lengths {
+    var total = lengths.at_least[144]
+    for length in 1..144 { total = total.plus(lengths.exactly[length]) }
+    expect is_near(chance(total), 1.0)
+  }
+}
+
+test "a diary with a gap teaches nothing, even if it breaks the rules" {
+  alone = learn_from(["sees"])
+  beside = learn_from(["sees", "sppEps", "sz.s"])
+  expect beside.lengths == alone.lengths and beside.opening_lengths == alone.opening_lengths
+  expect beside.successions[..10].map(row => copy row[..10]) == alone.successions
+  expect beside.doings == alone.doings + [Doing.at(sleep, office)]
+  expect beside.kind_of(:at(shopping, shop)) == 5
+}
