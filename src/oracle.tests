@@ -1,7 +1,9 @@
 // A slow and obvious version of the rules for example/rules.json, which shares no logic with the
 // program.
 import ./day { Doing, Slot }
+import ./habits { Habits }
 import ./samples { bus, eat, garden, home, leisure, office, shop, shopping, sleep, walk, work }
+import ./weight { Weight }
 
 pub const allowed: List<Doing> = [
   :at(sleep, home),
@@ -66,4 +68,31 @@ pub fn valid_fillings(recorded: [Slot]) -> List<List<Doing>> {
   }
 
   fillings
+}
+
+// Multiplies the learned chances of one filling's episodes, which habits.tests checks by hand.
+pub fn weight_of(habits: Habits, filling: [Doing], opens_day: Bool) -> F64 {
+  episodes = filling.chunks_by(doing => doing)
+  var product = 1.0
+  for position, episode in episodes {
+    kind = habits.kind_of(episode[0])
+    chance = if position == 0 {
+      habits.openings[kind]
+    } else {
+      habits.successions[habits.kind_of(episodes[position - 1][0])][kind]
+    }
+
+    activity = activity_of(episode[0])
+    lengths = if position == 0 and opens_day {
+      habits.opening_lengths[activity]
+    } else {
+      habits.lengths[activity]
+    }
+
+    is_last = position == episodes.size - 1
+    length = if is_last { lengths.at_least[episode.size] } else { lengths.exactly[episode.size] }
+    product *= chance.share_of(Weight.one()) * length.share_of(Weight.one())
+  }
+
+  product
 }

@@ -1,0 +1,123 @@
+// All the valid fillings of some slots, as the paths through a graph. Each episode of a filling
+// takes two steps: one to where it begins, and one to where it ends. A filling's weight is the
+// product of its steps' weights. Every step leads to a point with a higher number.
+import ./day { Slot }
+import ./gaps { is_anchor }
+import ./habits { Kind }
+import ./model { Model, OwedId, nothing_owed }
+import ./weight { Weight }
+
+// What's true once the slot at `time` has passed.
+pub data State { time: Size, kind: Kind, owed: OwedId }
+
+// An episode `begins` in its first slot, and `ends` in its last.
+pub type Point = start | begins(State) | ends(State) | finish
+
+// The points of one slot.
+type Layer {
+  kinds: List<Kind>,
+  // By kind, the number of its first point, or none if the kind can't fill this slot.
+  first_points: List<Size?>,
+  // The whole way to this slot was recorded, so the rule on travel has no say in it.
+  is_recorded_arrival: Bool,
+}
+
+pub type Lattice {
+  model: read Model,
+  opens_day: Bool,
+  layers: List<Layer>,
+  pub readonly points: List<Point>,
+}
+
+pub fn Lattice.new(model: Model, slots: [Slot], opens_day: Bool) -> Lattice {
+  require not slots.is_empty()
+
+  var layers = List<Layer>(), points: List<Point> = [:start], has_gap = false
+  for time, slot in slots {
+    kinds = model.rules.choices(slot).map(doing => model.habits.kind_of(doing))
+    var first_points = List<Size?>.filled(model.habits.doings.size, none)
+    for kind in kinds {
+      first_points[kind] = points.size
+      add_points(edit points, model, time, kind)
+    }
+
+    layers.push(Layer { kinds, first_points, is_recorded_arrival: is_anchor(slot) and not has_gap })
+    has_gap = slot is not :known(_) or (has_gap and not is_anchor(slot))
+  }
+
+  points.push(:finish)
+  Lattice { model, opens_day, layers, points }
+}
+
+// At a place, what's owed follows from the place. On a journey it could be anything.
+fn add_points(edit points: List<Point>, model: Model, time: Size, kind: Kind) {
+  if model.habits.doings[kind] is :travel(_) {
+    for owed in 0..model.steps.size { add_pair(edit points, State { time, kind, owed }) }
+  } else {
+    owed = model.steps[nothing_owed][kind] else panic("whoever owes nothing can be anywhere")
+    add_pair(edit points, State { time, kind, owed })
+  }
+}
+
+fn add_pair(edit points: List<Point>, state: State) {
+  points.push(:begins(state))
+  points.push(:ends(state))
+}
+
+// Returns the number of the point where an episode begins in this state, in the order that
+// `add_points` gave them. The next point is where one ends in it.
+fn Lattice.beginning(self, state: State) -> Size? {
+  first = try @layers[state.time].first_points[state.kind]
+  if @model.habits.doings[state.kind] is :travel(_) { first + 2 * state.owed } else { first }
+}
+
+// Passes the number of each point that's one step on from this one, and that step's weight.
+pub fn Lattice.each_step(self, from: Size, visit: fn(Size, Weight)) {
+  match @points[from] {
+    :start => @each_beginning(0, nothing_owed, @model.habits.openings, visit)
+    :begins(state) => @each_ending(state, visit)
+    :ends(state) if state.time == @layers.size - 1 => visit(@points.size - 1, Weight.one())
+    :ends(state) => {
+      @each_beginning(state.time + 1, state.owed, @model.habits.successions[state.kind], visit)
+    }
+    :finish => {}
+  }
+}
+
+fn Lattice.each_beginning(
+  self,
+  time: Size,
+  owed: OwedId,
+  chances: [Weight],
+  visit: fn(Size, Weight),
+) {
+  layer = @layers[time]
+  steps = @model.steps[if layer.is_recorded_arrival { nothing_owed } else { owed }]
+  for kind in layer.kinds {
+    if chances[kind].is_zero() { continue }
+    state = State { time, kind, owed: steps[kind] else continue }
+    visit(@beginning(state) else panic("a layer has points for its kinds"), chances[kind])
+  }
+}
+
+fn Lattice.each_ending(self, first: State, visit: fn(Size, Weight)) {
+  habits = @model.habits
+  activity = habits.doings[first.kind].activity()
+  by_activity = if @opens_day and first.time == 0 {
+    habits.opening_lengths[..]
+  } else {
+    habits.lengths[..]
+  }
+
+  lengths = by_activity[activity]
+  var owed = first.owed
+  for time in first.time..@layers.size {
+    beginning = @beginning(State { time, kind: first.kind, owed }) else return
+    length = time - first.time + 1
+
+    // Nobody knows when the last episode stopped.
+    is_last = time == @layers.size - 1
+    visit(beginning + 1, if is_last { lengths.at_least[length] } else { lengths.exactly[length] })
+    owed = @model.steps[owed][first.kind] else panic("an episode can always go on")
+  }
+}

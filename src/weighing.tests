@@ -1,0 +1,59 @@
+import ./diaries { Diary }
+import ./oracle { valid_fillings, weight_of }
+import ./samples { day_of, example_diaries, example_rules, is_near, slots_of }
+
+// One diary here breaks the rules, so that a test's slots may too.
+fn example_model() -> Model {
+  Model.learn(example_rules(), example_diaries() + [Diary { id: "odd", slots: day_of("sz.s") }])
+}
+
+fn expect_same_as_listing_every_filling(model: Model, letters: Str, opens_day: Bool) {
+  slots = slots_of(letters)
+  fillings = valid_fillings(slots)
+  weighing = weigh(model, slots, opens_day) else {
+    expect fillings == []
+    return
+  }
+
+  weights = fillings.map(filling => weight_of(model.habits, filling, opens_day))
+  best = fillings.find(weighing.likeliest) else panic("the likeliest filling isn't valid")
+  expect weights.all(weight => weight <= weights[best] or is_near(weight, weights[best]))
+}
+
+test "chosen gaps match a list of every filling" {
+  model = example_model()
+  cases = [
+    ".", "...", "s...w", "s....w", "s..w", "ss..ee.l", "e.ee.e", "s.b.w", "sb..w", "s..bw", "s.bb",
+    "bb.w", "sw.w", "s.sbw", "sbw.s", "wEEw", "s.H.p", "sHw", "s.z", "z.z", "sE...W", "w.E.",
+  ]
+  for letters in cases {
+    for opens_day in [false, true] {
+      expect_same_as_listing_every_filling(model, letters, opens_day)
+    }
+  }
+}
+
+type Pick = Int where 0 <= it < 16
+type Picks = List<Pick> where 1 <= it.size <= 7
+
+test "generated gaps match a list of every filling" (picks: Picks, opens_day: Bool) {
+  set_time_limit(120s)
+  var letters = ""
+  for pick in picks {
+    // Listing the fillings of more than three blank slots is slow.
+    letter = ".s.w.bpEeWHgflz."[pick]
+    letters.push(if letter == '.' and letters.count(".") == 3 { 'E' } else { letter })
+  }
+
+  expect_same_as_listing_every_filling(example_model(), letters, opens_day)
+}
+
+test "a usual morning is the likeliest, with its bus ride" {
+  weighing = weigh(example_model(), day_of("s......w", start: 17)[..48], opens_day: true)
+    else panic("there's time for the journey")
+  expect weighing.likeliest[17..25].map(doing => Slot.known(doing)) == slots_of("seeebbbw")
+}
+
+test "a day whose weight is too small for a float is still filled" {
+  expect weigh(example_model(), slots_of("sp".repeat(70) + "s..s"), opens_day: true) is not none
+}
