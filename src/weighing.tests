@@ -1,5 +1,5 @@
 import ./diaries { Diary }
-import ./oracle { valid_fillings, weight_of }
+import ./oracle { activity_of, valid_fillings, weight_of }
 import ./samples { day_of, example_diaries, example_rules, is_near, slots_of }
 
 // One diary here breaks the rules, so that a test's slots may too.
@@ -18,6 +18,20 @@ fn expect_same_as_listing_every_filling(model: Model, letters: Str, opens_day: B
   weights = fillings.map(filling => weight_of(model.habits, filling, opens_day))
   best = fillings.find(weighing.likeliest) else panic("the likeliest filling isn't valid")
   expect weights.all(weight => weight <= weights[best] or is_near(weight, weights[best]))
+
+  var total = 0.0, by_activity = List.filled(7, 0.0)
+  for position, filling in fillings {
+    total += weights[position]
+    for time, doing in filling {
+      if slots[time] is :blank | :only_place(_) {
+        by_activity[activity_of(doing)] += weights[position]
+      }
+    }
+  }
+
+  for activity, sum in by_activity {
+    expect is_near(weighing.expected_slots[activity], sum / total)
+  }
 }
 
 test "chosen gaps match a list of every filling" {
@@ -55,5 +69,12 @@ test "a usual morning is the likeliest, with its bus ride" {
 }
 
 test "a day whose weight is too small for a float is still filled" {
-  expect weigh(example_model(), slots_of("sp".repeat(70) + "s..s"), opens_day: true) is not none
+  model = example_model()
+  long = weigh(model, slots_of("zp".repeat(70) + "s..s"), opens_day: true) else panic("it's valid")
+  short = weigh(model, slots_of("ps..s"), opens_day: true) else panic("it's valid")
+  expect weight_of(model.habits, long.likeliest, true) == 0.0
+  expect long.likeliest[140..] == short.likeliest[1..]
+  for activity, slots in short.expected_slots {
+    expect is_near(long.expected_slots[activity], slots)
+  }
 }
