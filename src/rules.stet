@@ -53,6 +53,13 @@ pub fn Rules.find_activity(self, name: Str) -> ActivityId? {
 
 pub fn Rules.find_place(self, name: Str) -> PlaceId? { @places.find_where(place => place == name) }
 
+pub fn Rules.allows(self, doing: Doing) -> Bool {
+  match doing {
+    :at(activity, place) => @activities[activity].places.has(place)
+    :travel(activity) => @activities[activity].is_travel
+  }
+}
+
 // Every activity in every place where it can happen, in the order of the rules file.
 pub fn Rules.allowed(self) -> List<Doing> {
   var doings = List<Doing>()
