@@ -1,0 +1,47 @@
+// Completes one diary: sends the gaps that nothing explains for review, and fills the others.
+import ./day { Day, Span, is_complete, slots_per_day }
+import ./gaps { Review, find_stretches, is_anchor, obstacle, reviews_in }
+import ./minutes { DayMinutes, add_up, keeps_recorded_minutes, totals_a_day }
+import ./model { Model }
+import ./soundness
+import ./weighing { weigh }
+
+pub data Completion { likeliest: Day, reviews: List<Review>, minutes: DayMinutes }
+
+pub fn complete(model: Model, recorded: Day) -> Completion {
+  claim soundness.keeps_what_was_recorded(recorded, result.likeliest)
+  claim soundness.fills_allowed_places(model.rules, recorded, result.likeliest)
+  claim soundness.fills_required_travel(model.rules, recorded, result.likeliest)
+  claim soundness.reviews_what_is_blank(recorded, result.likeliest, result.reviews)
+  claim totals_a_day(result.minutes) and keeps_recorded_minutes(recorded, result.minutes)
+
+  (reviews, sections) = set_aside_unexplained(model, recorded)
+  var likeliest = copy recorded, expected_slots = List.filled(model.rules.activities.size, 0.0)
+  for section in sections {
+    slots = recorded[section.start..section.end]
+    if is_complete(slots) { continue }
+    weighing = weigh(model, slots, opens_day: section.start == 0)
+      else panic("every stretch in a section has a valid filling")
+    for offset, doing in weighing.likeliest { likeliest[section.start + offset] = :known(doing) }
+    for activity, share in weighing.expected_slots { expected_slots[activity] += share }
+  }
+
+  if not soundness.is_sound(model.rules, recorded, likeliest, reviews) {
+    panic("the likeliest filling breaks a rule")
+  }
+
+  Completion { minutes: add_up(recorded, likeliest, expected_slots), likeliest, reviews }
+}
+
+// Returns the gaps that have no valid filling, and the sections of the day around their stretches.
+// A section's gaps are weighed together, since one episode may reach into several of them.
+fn set_aside_unexplained(model: Model, recorded: Day) -> (List<Review>, List<Span>) {
+  var reviews = List<Review>(), is_set_aside = [false; slots_per_day]
+  for stretch in find_stretches(recorded) {
+    reason = obstacle(model.rules, recorded[stretch.start..stretch.end]) else continue
+    reviews.append(reviews_in(recorded, stretch, reason))
+    for time in stretch.start..stretch.end { is_set_aside[time] = not is_anchor(recorded[time]) }
+  }
+
+  (reviews, Span { start: 0, end: slots_per_day }.runs(time => not is_set_aside[time]))
+}
