@@ -1,5 +1,5 @@
 // Completes one diary: sends the gaps that nothing explains for review, and fills the others.
-import ./day { Day, Span, is_complete, slots_per_day }
+import ./day { Day, Span, is_complete, slots_per_day, whole_day }
 import ./gaps { Review, find_stretches, is_anchor, obstacle, reviews_in }
 import ./minutes { DayMinutes, add_up, keeps_recorded_minutes, totals_a_day }
 import ./model { Model }
@@ -43,5 +43,5 @@ fn set_aside_unexplained(model: Model, recorded: Day) -> (List<Review>, List<Spa
     for time in stretch.start..stretch.end { is_set_aside[time] = not is_anchor(recorded[time]) }
   }
 
-  (reviews, Span { start: 0, end: slots_per_day }.runs(time => not is_set_aside[time]))
+  (reviews, whole_day.runs(time => not is_set_aside[time]))
 }

@@ -88,6 +88,8 @@ pub fn Doing.agrees_with(self, slot: Slot) -> Bool {
 // The slots from `start` up to `end`.
 pub data Span { start: Time, end: Time } where start < end
 
+pub const whole_day = Span { start: 0, end: slots_per_day }
+
 pub fn Span.minutes(self) -> Int { (@end - @start) * slot_minutes }
 
 // Returns the longest runs of times within the span that pass the test.

@@ -1,5 +1,5 @@
 // Finds a day's gaps, and decides from the rules alone which of them can be filled.
-import ./day { Day, Doing, PlaceId, Slot, Span, slots_per_day }
+import ./day { Day, Doing, PlaceId, Slot, Span, slots_per_day, whole_day }
 import ./rules { Rules }
 
 // An anchor is a slot with both its activity and its place recorded. What's valid after one doesn't
@@ -61,11 +61,17 @@ fn one_for_each_place(doings: [Doing]) -> List<Doing> {
   Map.of(doings, doing => (Slot.known(doing).place(), doing)).values()
 }
 
+fn gaps_in(recorded: Day, span: Span) -> List<Span> {
+  span.runs(time => recorded[time] is not :known(_))
+}
+
+pub fn count_gaps(recorded: Day) -> Int { gaps_in(recorded, whole_day).size }
+
 // A gap that nothing can explain, with the places recorded at each end of its stretch.
 pub data Review { gap: Span, from: PlaceId?, to: PlaceId?, reason: Reason }
 
 pub fn reviews_in(recorded: Day, stretch: Span, reason: Reason) -> List<Review> {
   from = recorded[stretch.start].place()
   to = recorded[stretch.end - 1].place()
-  stretch.runs(time => recorded[time] is not :known(_)).map(gap => Review { gap, from, to, reason })
+  gaps_in(recorded, stretch).map(gap => Review { gap, from, to, reason })
 }

@@ -1,37 +1,81 @@
-// daygaps RULES DIARIES
+// daygaps RULES DIARIES OUT
 import cli
 import io
+import parallel
 import system
+import ./completion { Completion, complete }
 import ./day { is_complete }
 import ./diaries { Diary, read_diaries }
+import ./gaps { count_gaps }
+import ./model { Model }
+import ./reports { Report }
 import ./rules { Rules }
 
 // Weighs every way to fill the gaps in time use diaries.
 data Options {
   rules: cli.File,  // JSON: where each activity can happen, and which changes of place need travel
   diaries: cli.File,  // CSV, with the columns diary, start, end, activity and place
+  out: cli.File,  // the folder for minutes.csv, likeliest.csv and review.csv
 }
 
-Options is cli.Cli { rules as "RULES", diaries as "DIARIES" }
+Options is cli.Cli { rules as "RULES", diaries as "DIARIES", out as "OUT" }
 
 // The ways that a run can fail. Each one holds the message for the user.
-type Failure = bad_input(Text) | unreadable(Text)
+type Failure = bad_input(Text) | cant_start(Text) | cant_save(Text)
 
 fn load_rules(file: cli.File) -> Rules {
-  source = io.read(file.path()) catch e { fail Failure.unreadable("{e}") }
+  source = io.read(file.path()) catch e { fail Failure.cant_start("{e}") }
   Rules.parse(source) catch e { fail Failure.bad_input("{file.text()}: {e.message}") }
 }
 
 fn load_diaries(file: cli.File, rules: Rules) -> List<Diary> {
-  text = io.read_text(file.path()) catch e { fail Failure.unreadable("{e}") }
+  text = io.read_text(file.path()) catch e { fail Failure.cant_start("{e}") }
   read_diaries(text, rules) catch e { fail Failure.bad_input("{file.text()}: {e.message}") }
+}
+
+fn refuse_to_replace_inputs(options: Options) {
+  for report in Report.all {
+    for input in [options.rules, options.diaries] {
+      if io.is_same_file(input.path(), "{options.out.path()}/{report.file_name}") {
+        fail Failure.cant_start("{input.text()} would be replaced by the output")
+      }
+    }
+  }
+}
+
+// An earlier run's reports all go first, so that a run that's cut short can't leave a mix of both.
+fn save_reports(folder: Path, rules: Rules, diaries: [Diary], completions: [Completion]) {
+  io.make_folders(folder)
+  _lock = io.lock("{folder}/")
+  for report in Report.all { io.remove("{folder}/{report.file_name}") }
+  for report in Report.all {
+    io.save_with("{folder}/{report.file_name}", add => {
+      add(report.header)
+      for position, diary in diaries { add(report.rows(rules, diary, completions[position])) }
+    })
+  }
 }
 
 fn run(options: Options) {
   rules = load_rules(options.rules)
   diaries = load_diaries(options.diaries, rules)
-  complete = diaries.count(diary => is_complete(diary.slots))
-  Console.print("Diaries: {diaries.size}, of which {complete} complete")
+  refuse_to_replace_inputs(options) catch io.Error(e) { fail Failure.cant_start("{e}") }
+  complete_diaries = diaries.count(diary => is_complete(diary.slots))
+  if complete_diaries == 0 {
+    fail Failure.bad_input("{options.diaries.text()}: there's no complete diary to learn from")
+  }
+
+  model = Model.learn(rules, diaries)
+  completions = parallel.map(diaries, diary => complete(model, diary.slots))
+  save_reports(options.out.path(), rules, diaries, completions) catch e {
+    fail Failure.cant_save("{e}")
+  }
+
+  reviews = completions.sum(completion => completion.reviews.size)
+  Console.print("Diaries: {diaries.size}, of which {complete_diaries} complete")
+  Console.print(
+    "Gaps: {diaries.sum(diary => count_gaps(diary.slots))}, of which {reviews} for review"
+  )
 }
 
 // Prints the message on standard error, with any control characters escaped, and returns the code.
@@ -44,7 +88,8 @@ fn main() -> u8 {
   run(options) catch failure {
     return match failure {
       :bad_input(message) => report_error(1, message)
-      :unreadable(message) => report_error(2, message)
+      :cant_start(message) => report_error(2, message)
+      :cant_save(message) => report_error(3, message)
     }
   }
 

@@ -1,8 +1,10 @@
 // These tests run the real main on a simulated machine.
-import server/scenarios { CommandResult, run_command, write_file }
+import server/scenarios {
+  CommandResult, check_concurrent, main_host, read_file, run_command, write_file,
+}
 import ./samples { diaries_csv, rules_json }
 
-const command = "rules.json diaries.csv"
+const command = "rules.json diaries.csv out"
 
 fn with_example(scene: fn()) {
   files = [("rules.json", rules_json), ("diaries.csv", diaries_csv.bytes)]
@@ -13,9 +15,53 @@ fn failure(exit_code: Int, message: Str) -> CommandResult {
   CommandResult { exit_code, stderr: "daygaps: {message}\n" }
 }
 
+fn rows_of(diary: Str, report: Str) -> Text {
+  text = read_file("out/{report}") else panic("the report was written")
+  text.lines().filter(line => line.starts_with("{diary},")).join("\n")
+}
+
 test "the example" with scenarios {
   with_example(() => {
-    expect run_command(command) == CommandResult { stdout: "Diaries: 5, of which 3 complete\n" }
+    expect run_command(command) == CommandResult {
+      stdout: "Diaries: 5, of which 3 complete\nGaps: 5, of which 1 for review\n",
+    }
+
+    expect read_file("out/review.csv")
+      == "diary,start,end,minutes,from,to,reason\n"
+        + "eli,07:40,08:00,20,home,office,the required travel doesn't fit\n"
+    expect rows_of("eli", "minutes.csv") == """
+      eli,sleep,510,510.01
+      eli,eat,80,82.30
+      eli,work,540,561.43
+      eli,shopping,0,1.17
+      eli,leisure,230,230.01
+      eli,walk,0,0.97
+      eli,bus,0,34.11
+      eli,,0,20.00
+      """
+    expect rows_of("eli", "likeliest.csv") == """
+      eli,04:00,07:00,sleep,home,recorded
+      eli,07:00,07:40,eat,home,recorded
+      eli,07:40,08:00,,,review
+      eli,08:00,17:00,work,office,recorded
+      eli,17:00,17:30,work,office,filled
+      eli,17:30,18:00,bus,,filled
+      eli,18:00,18:40,eat,home,recorded
+      eli,18:40,22:30,leisure,home,recorded
+      eli,22:30,04:00,sleep,home,recorded
+      """
+    expect rows_of("dee", "likeliest.csv").contains("dee,12:00,12:30,eat,office,place_filled")
+    expect rows_of("dee", "likeliest.csv").contains("19:00,leisure,home,activity_filled")
+  })
+}
+
+test "the likeliest days read back as diaries, with only the reviewed gap left" with scenarios {
+  with_example(() => {
+    write_file("diaries.csv", diaries_csv.replace("eli", `"Eli, ""Jr"""`))
+    _ = run_command(command)
+    expect run_command("rules.json out/likeliest.csv again").stdout
+      == "Diaries: 5, of which 4 complete\nGaps: 1, of which 1 for review\n"
+    expect read_file("again/review.csv") == read_file("out/review.csv")
   })
 }
 
@@ -26,6 +72,41 @@ test "a mistake in an input exits with 1, and a missing input with 2" with scena
       == failure(1, `diaries.csv: line 20: the rules have no activity "run"`)
     write_file("rules.json", rules_json.replace(`["shop"]`, `["mall"]`))
     expect run_command(command) == failure(1, `rules.json: "mall" isn't one of the places`)
-    expect run_command("x diaries.csv") == failure(2, `"x": no such file or folder`)
+    expect run_command("x diaries.csv out") == failure(2, `"x": no such file or folder`)
+  })
+}
+
+test "there has to be a complete diary" with scenarios {
+  with_example(() => {
+    write_file("diaries.csv", "diary,start,end,activity,place\n" + each("", "a,04:00,05:00,,\n"))
+    expect run_command(command)
+      == failure(1, "diaries.csv: there's no complete diary to learn from")
+    expect read_file("out/minutes.csv") is none
+  })
+}
+
+test "the output never replaces an input" with scenarios {
+  with_example(() => {
+    write_file("review.csv", diaries_csv)
+    expect run_command("rules.json review.csv .")
+      == failure(2, "review.csv would be replaced by the output")
+    expect read_file("review.csv") == diaries_csv
+  })
+}
+
+test "a full disk exits with 3, and leaves no report of an earlier run" with scenarios {
+  with_example(() => {
+    _ = run_command(command)
+    write_file("diaries.csv", diaries_csv.replace("ann", "ann".repeat(1000)))
+    main_host().edit_disk(disk => disk.free_bytes = 0)
+    expect run_command(command).exit_code == 3
+    expect Report.all.all(report => read_file("out/{report.file_name}") is none)
+  })
+}
+
+test "two runs into one folder act as if one ran after the other" with scenarios {
+  with_example(() => {
+    write_file("other.csv", diaries_csv.replace("eli", "flo"))
+    check_concurrent(command, "rules.json other.csv out")
   })
 }

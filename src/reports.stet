@@ -1,0 +1,79 @@
+// The three CSV files that a run writes.
+import csv
+import ./completion { Completion }
+import ./day { PlaceId, Slot }
+import ./diaries { Diary }
+import ./rules { Rules }
+
+pub table Report | file_name: Str  | header: Str {
+  minutes        | "minutes.csv"   | "diary,activity,recorded_minutes,expected_minutes\n"
+  likeliest      | "likeliest.csv" | "diary,start,end,activity,place,source\n"
+  review         | "review.csv"    | "diary,start,end,minutes,from,to,reason\n"
+}
+
+// Returns the report's rows for one diary.
+pub fn Report.rows(self, rules: Rules, diary: Diary, completion: Completion) -> Text {
+  var out = csv.Writer.for_programs(',', line_ending: :lf)
+  match self {
+    :minutes => write_minutes(edit out, rules, diary, completion)
+    :likeliest => write_likeliest(edit out, rules, diary, completion)
+    :review => write_reviews(edit out, rules, diary, completion)
+  }
+
+  out.take_text()
+}
+
+// Zeros have rows too, so that a mean over an activity's rows is a mean over all diaries.
+fn write_minutes(edit out: csv.Writer, rules: Rules, diary: Diary, completion: Completion) {
+  minutes = completion.minutes
+  for id, activity in rules.activities {
+    out.write_row([diary.id, activity.name, "{minutes.recorded[id]}", minutes.expected[id].text()])
+  }
+
+  if minutes.unexplained > 0 {
+    out.write_row([diary.id, "", "0", "{minutes.unexplained}.00"])
+  }
+}
+
+table source(recorded: Slot, likeliest: Slot) -> Str {
+  :known(_)         | _         => "recorded"
+  :only_activity(_) | :known(_) => "place_filled"
+  :only_place(_)    | :known(_) => "activity_filled"
+  :blank            | :known(_) => "filled"
+  _                 | _         => "review"
+}
+
+fn write_likeliest(edit out: csv.Writer, rules: Rules, diary: Diary, completion: Completion) {
+  pairs = List.filled_by(diary.slots.size, time => (diary.slots[time], completion.likeliest[time]))
+  var start = 0
+  for run in pairs.chunks_by(pair => pair) {
+    (recorded, slot) = run[0]
+    out.write_row([
+      diary.id,
+      rules.clock.show(start),
+      rules.clock.show(start + run.size),
+      if slot.activity() is some(id) { rules.activities[id].name } else { "" },
+      place_name(rules, slot.place()),
+      source(recorded, slot),
+    ])
+    start += run.size
+  }
+}
+
+fn write_reviews(edit out: csv.Writer, rules: Rules, diary: Diary, completion: Completion) {
+  for review in completion.reviews {
+    out.write_row([
+      diary.id,
+      rules.clock.show(review.gap.start),
+      rules.clock.show(review.gap.end),
+      "{review.gap.minutes()}",
+      place_name(rules, review.from),
+      place_name(rules, review.to),
+      review.reason.text,
+    ])
+  }
+}
+
+fn place_name(rules: Rules, place: PlaceId?) -> Text {
+  if place is some(id) { rules.places[id] } else { "" }
+}
