@@ -56,6 +56,19 @@ fn save_reports(folder: Path, rules: Rules, diaries: [Diary], completions: [Comp
   }
 }
 
+// Many such diaries suggest a mistake in the rules, which would spoil the fillings too.
+fn warn_of_broken_rules(rules: Rules, diaries: [Diary]) {
+  ids = diaries.filter_map(diary => if rules.is_broken_by(diary.slots) {
+    diary.id[..]
+  } else {
+    none
+  })
+
+  first = ids.first() else return
+  count = system.unquoted_line(ids.size.with_noun("diary", "diaries"))
+  Log.line("daygaps: recorded slots break the rules in {count}, and are kept. The first is {first}")
+}
+
 fn run(options: Options) {
   rules = load_rules(options.rules)
   diaries = load_diaries(options.diaries, rules)
@@ -65,6 +78,7 @@ fn run(options: Options) {
     fail Failure.bad_input("{options.diaries.text()}: there's no complete diary to learn from")
   }
 
+  warn_of_broken_rules(rules, diaries)
   model = Model.learn(rules, diaries)
   completions = parallel.map(diaries, diary => complete(model, diary.slots))
   save_reports(options.out.path(), rules, diaries, completions) catch e {

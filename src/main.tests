@@ -110,3 +110,18 @@ test "two runs into one folder act as if one ran after the other" with scenarios
     check_concurrent(command, "rules.json other.csv out")
   })
 }
+
+test "recorded slots that break the rules are kept, with a warning" with scenarios {
+  with_example(() => {
+    rows = each(
+      "fay,09:00,10:00,sleep,office\n",
+      "fay,09:00,09:10,eat,home\nfay,09:10,09:30,bus,\nfay,09:30,10:00,work,office\n",
+    )
+    write_file("diaries.csv", diaries_csv + rows)
+    result = run_command(command)
+    expect result.exit_code == 0
+    expect result.stderr
+      == "daygaps: recorded slots break the rules in 1 diary, and are kept. The first is fay\n"
+    expect rows_of("fay", "likeliest.csv").contains(rows.replace("\n", ",recorded\n"))
+  })
+}

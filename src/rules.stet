@@ -60,6 +60,12 @@ pub fn Rules.allows(self, doing: Doing) -> Bool {
   }
 }
 
+// Whether the wholly recorded slots have an activity in the wrong place, or too little travel.
+pub fn Rules.is_broken_by(self, recorded: [Slot]) -> Bool {
+  recorded.any(slot => slot is :known(doing) and not @allows(doing))
+    or recorded.split_where(slot => slot is not :known(_)).any(run => not @journeys.allows(run))
+}
+
 // Every activity in every place where it can happen, in the order of the rules file.
 pub fn Rules.allowed(self) -> List<Doing> {
   var doings = List<Doing>()
