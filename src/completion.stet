@@ -14,6 +14,7 @@ pub fn complete(model: Model, recorded: Day) -> Completion {
   claim soundness.fills_required_travel(model.rules, recorded, result.likeliest)
   claim soundness.reviews_what_is_blank(recorded, result.likeliest, result.reviews)
   claim totals_a_day(result.minutes) and keeps_recorded_minutes(recorded, result.minutes)
+  claim result.minutes.unexplained == 10 * result.likeliest.count(slot => slot.activity() is none)
 
   (reviews, sections) = set_aside_unexplained(model, recorded)
   var likeliest = copy recorded, expected_slots = List.filled(model.rules.activities.size, 0.0)

@@ -26,13 +26,19 @@ pub spec fn keeps_recorded_minutes(recorded: Day, minutes: DayMinutes) -> Bool {
 
 // `expected_slots` has each activity's share of the slots whose activity was filled in.
 pub fn add_up(recorded: Day, filled: Day, expected_slots: [F64]) -> DayMinutes {
+  require every time, slot in recorded {
+    slot.activity() is none or filled[time].activity() is not none
+  }
+
   claim totals_a_day(result)
+  claim result.unexplained == 10 * filled.count(slot => slot.activity() is none)
   claim keeps_recorded_minutes(recorded, result)
   claim result.expected.size == expected_slots.size
 
   var own = List.filled(expected_slots.size, 0), filled_slots = 0, unexplained = 0
   for time, slot in recorded {
     invariant own.sum() + unexplained + 10 * filled_slots == 10 * time
+    invariant unexplained == 10 * filled[..time].count(each => each.activity() is none)
     invariant every activity, minutes in own {
       minutes == 10 * recorded[..time].count(each => each.activity() == activity)
     }
