@@ -20,3 +20,22 @@
 5. A gap is sent for review exactly when it has no valid filling, and then it's left blank.
 6. The expected minutes count every valid filling by its weight, and no valid filling outweighs the
    likeliest one.
+
+## Other rules
+
+- Gaps with only recorded travel between them share one journey. They're filled together, or all
+  sent for review. A gap is never partly filled.
+- A half-recorded slot is part of a gap, so its diary isn't complete, and isn't learned from.
+- A complete diary is learned from even if it breaks the rules. A warning counts the diaries whose
+  wholly recorded slots break them, and names the first.
+- An episode just after an unexplained gap is weighed as if it began there.
+- A diary with nothing recorded is filled like any other.
+- Any mix of travel activities counts toward a journey. Its minutes are rounded up to whole slots,
+  and may be at most a day.
+- A day may start or end in the middle of a journey, and needn't end where it began.
+- Rows that overlap, a row that crosses the start of the day, travel with a place, and a name that
+  isn't in the rules are mistakes, and nothing is written. Names are case-sensitive.
+- Among equally likely fillings, every run on the same input picks the same one.
+- A run replaces the three files in its folder, unless one of them is an input. If it's cut short,
+  some may be missing, but the folder never mixes two runs.
+- Ids and names are written as they were read, with no marks to stop a spreadsheet's formulas.

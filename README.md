@@ -1,3 +1,90 @@
 # Gaps in the Day Diary
 
-`daygaps` weighs every way to fill the gaps in time use diaries. SPEC.md describes it.
+`daygaps` fills the blank stretches in time use diaries. It learns how long activities last, and
+what follows what, from a survey's complete diaries. Then it sums over every valid filling of each
+gap, with no sampling, and writes each diary's expected minutes per activity, its likeliest filling,
+and the gaps that nothing can explain.
+
+    stet build -o tmp/daygaps
+    tmp/daygaps example/rules.json example/diaries.csv tmp/results
+
+That prints:
+
+    Diaries: 5, of which 3 complete
+    Gaps: 5, of which 1 for review
+
+It exits with 1 for a mistake in an input, 2 for a wrong command line or a file that can't be read,
+and 3 if the results can't be saved. On four cores, 16,000 diaries with 12,600 gaps take about 3
+seconds with 50 activities, and 35 with 270.
+
+## What you supply
+
+**The rules** are JSON, as in [example/rules.json](example/rules.json). Every field is required.
+
+| Field | What it says |
+|-|-|
+| `day_starts` | When each diary starts and ends, such as `"04:00"`. |
+| `places` | The names of the places. |
+| `activities` | The places where each activity can happen. |
+| `travel_activities` | The ways to travel, which have no place. |
+| `travel_minutes` | The least travel from one place to another. It holds for the way back too, unless that's listed. A change of place that isn't listed needs no travel. |
+
+Rules in which a stop on the way would save travel are refused, since a filling could use that stop
+to skip the journey.
+
+**The diaries** are one UTF-8 CSV file, with a row for each ten-minute slot or run of slots, in any
+order. Other columns are ignored.
+
+    diary,start,end,activity,place
+    dee,04:00,06:30,sleep,home
+    dee,08:30,12:00,work,office
+    dee,12:00,12:30,eat,
+    dee,17:00,17:30,bus,
+    dee,17:30,19:00,,home
+
+A slot is blank if it has no row, or neither an activity nor a place. If it has just one of them,
+that's kept and the other is filled. Travel needs no place. At least one diary has to be complete.
+
+## What you get
+
+| File | Its rows |
+|-|-|
+| minutes.csv | Each diary's `recorded_minutes` and `expected_minutes` for each activity. The expected minutes include the recorded ones, and add up to 1440.00. Minutes left blank for review are in a row with no activity. |
+| likeliest.csv | Each whole day, in the form of the input. `source` is `recorded`, `filled`, `activity_filled`, `place_filled` or `review`. |
+| review.csv | Each gap that has no valid filling, the places that it lies between, and the reason. |
+
+Use the expected minutes for averages. The likeliest filling is one of very many, and leaves out
+short and rare activities more often than people do.
+
+## How fillings are weighed
+
+An episode is a run of one activity in one place. A day's weight is the product, over its episodes,
+of the chance that each follows the one before and the chance that its activity lasts that long. An
+episode may be partly recorded and partly filled, so a diary's gaps are weighed together. The first
+episode of the day has lengths of its own, and the last is only known to last at least as long as
+it's seen to. Each count is smoothed with one imagined episode. The time of day and the kind of
+person aren't used, and a survey with few complete diaries will favor the exact lengths in them.
+
+The sums are in floating point, with a wide exponent, and each result is rounded up or down to a
+hundredth of a minute so that the day adds up.
+
+## What's proved and what's tested
+
+**Proved:** a day's expected minutes and the minutes left blank total exactly twenty-four hours, and
+no activity gets fewer minutes than were recorded for it. The step that the search uses to track
+travel accepts a run of slots exactly when every two places in it have the required travel between
+them.
+
+**Checked on every diary,** before anything is written, by a check that's proved to ensure these
+things of the likeliest filling:
+- No recorded activity or place has changed.
+- Each filled activity is in a place where it can happen.
+- Wherever something was filled, there's the required travel from the wholly recorded place before
+  it to the one after it, and between any two places on the way.
+- A gap that's sent for review is left as it was, and every other gap is filled.
+
+**Only tested:** that the expected minutes are the weighted mean over just the valid fillings, that
+the likeliest is the heaviest, and that a gap goes to review only if it has no valid filling. Those
+are compared with a list of every filling of small gaps. The learned chances are compared with ones
+worked out by hand. Reading and writing the files is only tested too, in part on a made-up survey of
+4,000 diaries whose hidden slots are known.
