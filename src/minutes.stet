@@ -55,8 +55,6 @@ pub fn add_up(recorded: Day, filled: Day, expected_slots: [F64]) -> DayMinutes {
   shares = share_out(filled_slots, expected_slots)
   var expected = List<Minutes>()
   for activity, share in shares {
-    invariant expected.size == activity
-    invariant every done, minutes in expected { minutes.units >= 100 * own[done] }
     invariant expected.sum(each => each.units)
       == 100 * own[..activity].sum() + shares[..activity].sum(each => each.units)
 

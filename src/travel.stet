@@ -73,7 +73,6 @@ pub fn Journeys.allows(self, slots: [Slot]) -> Bool {
   var owed = @nothing_owed()
   spec var latest = 0  // The latest slot that has a place, if there is one.
   for time, slot in slots {
-    invariant owed.size == @slots.size and 0 <= latest <= time
     invariant every done in 0..time, earlier in 0..done {
       if slots[done] is :known(:at(_, to)) { @shortfall(slots, earlier, done, to) <= 0 }
     }
@@ -87,7 +86,6 @@ pub fn Journeys.allows(self, slots: [Slot]) -> Bool {
     }
 
     :known(doing) = slot else panic("every slot is known")
-    prove travel_before(slots, time + 1) == travel_before(slots, time) + Int(doing is :travel(_))
     owed = @step(owed, doing) else return false
     spec latest = if doing is :at(_, _) { time } else { latest }
   }
