@@ -33,7 +33,7 @@ Rules in which a stop on the way would save travel are refused, since a filling 
 to skip the journey.
 
 **The diaries** are one UTF-8 CSV file, with a row for each ten-minute slot or run of slots, in any
-order. Other columns are ignored.
+order. Other columns are ignored. These rows are from [example/diaries.csv](example/diaries.csv):
 
     diary,start,end,activity,place
     dee,04:00,06:30,sleep,home
