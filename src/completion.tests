@@ -1,6 +1,7 @@
 import ./diaries { Diary }
 import ./oracle { activity_of, valid_fillings, weight_of }
 import ./samples { bus, day_of, example_diaries, example_rules, walk }
+import ./worlds { example_world }
 
 fn complete_beside_example(day: Day) -> Completion {
   complete(Model.learn(example_rules(), example_diaries() + [Diary { id: "new", slots: day }]), day)
@@ -40,7 +41,7 @@ test "a whole day's minutes match a list of every filling" {
   day = day_of(each("s....w", "s.e.lHs", "s.b.wE.w"), start: each(0, 20, 136))
   model = Model.learn(example_rules(), example_diaries())
   var total = 0.0, by_activity = List.filled(7, 0.0)
-  for filling in valid_fillings(day) {
+  for filling in valid_fillings(example_world, day) {
     weight = weight_of(model.habits, filling, opens_day: true)
     total += weight
     for doing in filling { by_activity[activity_of(doing)] += 10.0 * weight }

@@ -1,5 +1,7 @@
+import random
 import ./oracle { valid_fillings }
 import ./samples { day_of, example_rules, home, office, rules_json, slots_of }
+import ./worlds { example_world, random_world }
 
 fn span(start: Int, end: Int) -> Span { Span { start, end } }
 
@@ -42,10 +44,23 @@ test "a small stretch has an obstacle exactly when it has no valid filling" {
           for letters in ["{first}.{a}{b}{last}", "{first}{a}E{b}{last}", "{first}{a}{b}H{last}"] {
             slots = slots_of(letters)
             expect (letters, obstacle(rules, slots) is none)
-              == (letters, not valid_fillings(slots).is_empty())
+              == (letters, not valid_fillings(example_world, slots).is_empty())
           }
         }
       }
     }
+  }
+}
+
+test "under generated rules, a move has an obstacle exactly when it has no filling" (seed: u64) {
+  set_time_limit(120s)
+  var rng = random.new(seed)
+  world = random_world(edit rng)
+  rules = world.rules()
+  for from in 0..4 {
+    letters = world.random_move(edit rng, from, to: rng.below(4))
+    slots = slots_of(letters)
+    expect (letters, obstacle(rules, slots) is none)
+      == (letters, not valid_fillings(world, slots).is_empty())
   }
 }

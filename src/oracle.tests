@@ -1,29 +1,8 @@
-// A slow and obvious version of the rules for example/rules.json, which shares no logic with the
-// program.
+// A slow and obvious version of the rules, which shares no logic with the program.
 import ./day { Doing, Slot }
 import ./habits { Habits }
-import ./samples { bus, eat, garden, home, leisure, office, shop, shopping, sleep, walk, work }
 import ./weight { Weight }
-
-pub const allowed: List<Doing> = [
-  :at(sleep, home),
-  :at(eat, home),
-  :at(eat, garden),
-  :at(eat, office),
-  :at(work, office),
-  :at(shopping, shop),
-  :at(leisure, home),
-  :at(leisure, garden),
-  :travel(walk),
-  :travel(bus),
-]
-
-fn minutes_apart(a: Int, b: Int) -> Int {
-  pair = (min(a, b), max(a, b))
-  if pair == (home, office) or pair == (garden, office) { return 30 }
-  if pair == (home, shop) or pair == (garden, shop) { return 10 }
-  if pair == (office, shop) { 20 } else { 0 }
-}
+import ./worlds { World }
 
 pub fn activity_of(doing: Doing) -> Int {
   match doing {
@@ -31,7 +10,7 @@ pub fn activity_of(doing: Doing) -> Int {
   }
 }
 
-fn candidates(slot: Slot) -> List<Doing> {
+fn candidates(allowed: [Doing], slot: Slot) -> List<Doing> {
   match slot {
     :known(doing) => [doing]
     :only_activity(activity) => allowed.filter(doing => activity_of(doing) == activity)
@@ -42,7 +21,7 @@ fn candidates(slot: Slot) -> List<Doing> {
 
 // Looks back from the last slot that's been chosen, as far as a slot that was wholly recorded at a
 // place. A move is only the filling's doing if some slot along it was filled.
-fn arrives_in_time(recorded: [Slot], chosen: [Doing]) -> Bool {
+fn arrives_in_time(world: World, recorded: [Slot], chosen: [Doing]) -> Bool {
   last = chosen.size - 1
   :at(_, to) = chosen[last] else return true
   var minutes = 0, is_filled = recorded[last] is not :known(_)
@@ -50,7 +29,7 @@ fn arrives_in_time(recorded: [Slot], chosen: [Doing]) -> Bool {
     if recorded[time] is not :known(_) { is_filled = true }
     match chosen[time] {
       :travel(_) => minutes += 10
-      :at(_, from) => if is_filled and minutes < minutes_apart(from, to) { return false }
+      :at(_, from) => if is_filled and minutes < world.minutes[from][to] { return false }
     }
 
     if recorded[time] is :known(:at(_, _)) { break }
@@ -59,12 +38,12 @@ fn arrives_in_time(recorded: [Slot], chosen: [Doing]) -> Bool {
   true
 }
 
-pub fn valid_fillings(recorded: [Slot]) -> List<List<Doing>> {
+pub fn valid_fillings(world: World, recorded: [Slot]) -> List<List<Doing>> {
   var fillings: List<List<Doing>> = [[]]
   for slot in recorded {
     fillings = fillings
-      .flat_map(chosen => candidates(slot).map(doing => chosen + [doing]))
-      .filter(chosen => arrives_in_time(recorded, chosen))
+      .flat_map(chosen => candidates(world.allowed, slot).map(doing => chosen + [doing]))
+      .filter(chosen => arrives_in_time(world, recorded, chosen))
   }
 
   fillings

@@ -1,15 +1,11 @@
-import ./diaries { Diary }
+import random
 import ./oracle { activity_of, valid_fillings, weight_of }
-import ./samples { day_of, example_diaries, example_rules, is_near, slots_of }
+import ./samples { day_of, is_near, slots_of }
+import ./worlds { World, anchor_at, example_world, far_world, random_world }
 
-// One diary here breaks the rules, so that a test's slots may too.
-fn example_model() -> Model {
-  Model.learn(example_rules(), example_diaries() + [Diary { id: "odd", slots: day_of("sz.s") }])
-}
-
-fn expect_same_as_listing_every_filling(model: Model, letters: Str, opens_day: Bool) {
+fn expect_same_as_listing_every_filling(world: World, model: Model, letters: Str, opens_day: Bool) {
   slots = slots_of(letters)
-  fillings = valid_fillings(slots)
+  fillings = valid_fillings(world, slots)
   weighing = weigh(model, slots, opens_day) else {
     expect fillings == []
     return
@@ -35,14 +31,14 @@ fn expect_same_as_listing_every_filling(model: Model, letters: Str, opens_day: B
 }
 
 test "chosen gaps match a list of every filling" {
-  model = example_model()
+  model = example_world.model()
   cases = [
     ".", "...", "s...w", "s....w", "s..w", "ss..ee.l", "e.ee.e", "s.b.w", "sb..w", "s..bw", "s.bb",
     "bb.w", "sw.w", "s.sbw", "sbw.s", "wEEw", "s.H.p", "sHw", "s.z", "z.z", "sE...W", "w.E.",
   ]
   for letters in cases {
     for opens_day in [false, true] {
-      expect_same_as_listing_every_filling(model, letters, opens_day)
+      expect_same_as_listing_every_filling(example_world, model, letters, opens_day)
     }
   }
 }
@@ -59,17 +55,43 @@ test "generated gaps match a list of every filling" (picks: Picks, opens_day: Bo
     letters.push(if letter == '.' and letters.count(".") == 3 { 'E' } else { letter })
   }
 
-  expect_same_as_listing_every_filling(example_model(), letters, opens_day)
+  expect_same_as_listing_every_filling(example_world, example_world.model(), letters, opens_day)
+}
+
+test "long journeys that differ each way match a list of every filling" {
+  set_time_limit(120s)
+  model = far_world.model()
+  for from in 0..4 {
+    for to in 0..4 {
+      needed = far_world.minutes[from][to].ceil_div(10)
+      for recorded in max(needed - 3, 0)..=needed {
+        (early, late) = ("b".repeat(recorded / 2), "f".repeat(recorded - recorded / 2))
+        letters = "{anchor_at(from)}.{early}.{late}{anchor_at(to)}"
+        expect_same_as_listing_every_filling(far_world, model, letters, opens_day: false)
+      }
+    }
+  }
+}
+
+test "moves under generated rules match a list of every filling" (seed: u64, opens_day: Bool) {
+  set_time_limit(120s)
+  var rng = random.new(seed)
+  world = random_world(edit rng)
+  model = world.model()
+  for from in 0..4 {
+    letters = world.random_move(edit rng, from, to: rng.below(4))
+    expect_same_as_listing_every_filling(world, model, letters, opens_day)
+  }
 }
 
 test "a usual morning is the likeliest, with its bus ride" {
-  weighing = weigh(example_model(), day_of("s......w", start: 17)[..48], opens_day: true)
+  weighing = weigh(example_world.model(), day_of("s......w", start: 17)[..48], opens_day: true)
     else panic("there's time for the journey")
   expect weighing.likeliest[17..25].map(doing => Slot.known(doing)) == slots_of("seeebbbw")
 }
 
 test "a day whose weight is too small for a float is still filled" {
-  model = example_model()
+  model = example_world.model()
   long = weigh(model, slots_of("zp".repeat(70) + "s..s"), opens_day: true) else panic("it's valid")
   short = weigh(model, slots_of("ps..s"), opens_day: true) else panic("it's valid")
   expect weight_of(model.habits, long.likeliest, true) == 0.0
