@@ -1,7 +1,8 @@
+import random
 import ./diaries { Diary }
-import ./oracle { activity_of, valid_fillings, weight_of }
-import ./samples { bus, day_of, example_diaries, example_rules, walk }
-import ./worlds { example_world }
+import ./oracle { is_cut_out, outcome_of, weight_of }
+import ./samples { bus, day_of, example_diaries, example_rules, is_near, slots_of, walk }
+import ./worlds { World, example_world, random_world }
 
 fn complete_beside_example(day: Day) -> Completion {
   complete(Model.learn(example_rules(), example_diaries() + [Diary { id: "new", slots: day }]), day)
@@ -37,19 +38,98 @@ test "a day with nothing recorded is filled" {
   expect is_complete(completion.likeliest) and completion.reviews == []
 }
 
+// The parts of the day on each side of an unexplained journey are listed separately.
+fn expect_same_as_listing_every_filling(world: World, model: Model, day: Day) {
+  completion = complete(model, day)
+  cut_out = List.filled_by(144, time => is_cut_out(world, day, time))
+  var minutes = List.filled(7, 0.0), unexplained = 0, reviewed = List<Int>(), start = 0
+  for part in cut_out.chunks_by(is_out => is_out) {
+    end = start + part.size
+    if part[0] {
+      expect completion.likeliest[start..end] == day[start..end]
+      for time in start..end {
+        if day[time] is not :known(_) { reviewed.push(time) }
+        if day[time].activity() is some(activity) {
+          minutes[activity] += 10.0
+        } else {
+          unexplained += 10
+        }
+      }
+    } else {
+      outcome = outcome_of(world, model.habits, day[start..end], opens_day: start == 0)
+      for activity, mean in outcome.minutes { minutes[activity] += mean }
+      likeliest = completion.likeliest[start..end].map(slot => {
+        :known(doing) = slot else panic("a gap that has a valid filling wasn't filled")
+        doing
+      })
+
+      expect is_near(weight_of(model.habits, likeliest, opens_day: start == 0), outcome.heaviest)
+    }
+
+    start = end
+  }
+
+  expect completion.reviews.flat_map(review => {
+    List.filled_by(review.gap.end - review.gap.start, offset => Int(review.gap.start + offset))
+  }) == reviewed
+
+  expect completion.minutes.unexplained == unexplained
+  for activity, expected in completion.minutes.expected {
+    expect (F64(expected.units) / 100.0 - minutes[activity]).abs() < 0.01
+  }
+}
+
 test "a whole day's minutes match a list of every filling" {
   day = day_of(each("s....w", "s.e.lHs", "s.b.wE.w"), start: each(0, 20, 136))
   model = Model.learn(example_rules(), example_diaries())
-  var total = 0.0, by_activity = List.filled(7, 0.0)
-  for filling in valid_fillings(example_world, day) {
-    weight = weight_of(model.habits, filling, opens_day: true)
-    total += weight
-    for doing in filling { by_activity[activity_of(doing)] += 10.0 * weight }
+  expect_same_as_listing_every_filling(example_world, model, day)
+}
+
+test "a day with both reviewed and filled gaps matches a list of every filling" {
+  letters = each(
+    "w.sssssssssssssssss...e",  // This sleep is as long as a day's first, but isn't one.
+    "s..e.w",                   // Nobody knows when the meal before the review stopped.
+    "s..eb.w",                  // Recorded travel is set aside with its unexplained journey.
+    "w.bs..e",
+    "s.e.w.sHe",
+    "s.eEbHw.p",
+  )
+  day = day_of(letters, start: each(0, 17, 121))
+  model = example_world.model()
+  completion = complete(model, day)
+  expect not completion.reviews.is_empty() and completion.likeliest != day
+  expect_same_as_listing_every_filling(example_world, model, day)
+}
+
+test "days under generated rules match a list of every filling" (seed: u64) {
+  set_time_limit(120s)
+  var rng = random.new(seed)
+  world = random_world(edit rng)
+  var moves = "", from = rng.below(4)
+  for _ in 0..3 {
+    to = rng.below(4)
+    moves.add(world.random_move(edit rng, from, to))
+    from = if rng.below(4) == 0 { rng.below(4) } else { to }  // It may be a recorded jump.
   }
 
-  for activity, minutes in complete(model, day).minutes.expected {
-    expect (F64(minutes.units) / 100.0 - by_activity[activity] / total).abs() < 0.01
+  // A gap may touch either end of the day.
+  (opening, closing) = (["", ".", "b."][rng.below(3)], ["", ".", ".b"][rng.below(3)])
+  room = 144 - opening.size - moves.size - closing.size
+  before = [0, room, rng.below(room + 1)][rng.below(3)]
+  padded = moves.first_bytes(1).repeat(before) + moves + moves.last_bytes(1).repeat(room - before)
+  day = slots_of(with_few_gaps(opening + padded + closing))
+  expect_same_as_listing_every_filling(world, world.model(), day)
+}
+
+// Listing a day's fillings is slow, so the gaps after the first four become recorded travel.
+fn with_few_gaps(written: Str) -> Text {
+  var letters = "", gaps = 0
+  for letter in written.bytes {
+    if ".EWH".has(letter) { gaps += 1 }
+    letters.push(if gaps > 4 and ".EWH".has(letter) { 'f' } else { letter })
   }
+
+  letters
 }
 
 type Pick = Int where 0 <= it < 16

@@ -75,3 +75,28 @@ pub fn weight_of(habits: Habits, filling: [Doing], opens_day: Bool) -> F64 {
 
   product
 }
+
+// What a run of slots comes to, over all its valid fillings.
+pub data Outcome { minutes: List<F64>, heaviest: F64 }
+
+pub fn outcome_of(world: World, habits: Habits, recorded: [Slot], opens_day: Bool) -> Outcome {
+  var total = 0.0, heaviest = 0.0, minutes = List.filled(7, 0.0)
+  for filling in valid_fillings(world, recorded) {
+    weight = weight_of(habits, filling, opens_day)
+    total += weight
+    if weight > heaviest { heaviest = weight }
+    for doing in filling { minutes[activity_of(doing)] += 10.0 * weight }
+  }
+
+  Outcome { minutes: minutes.map(sum => sum / total), heaviest }
+}
+
+// Whether this slot lies between two wholly recorded places, or ends of the day, that no valid
+// filling connects.
+pub fn is_cut_out(world: World, day: [Slot], time: Int) -> Bool {
+  if day[time] is :known(:at(_, _)) { return false }
+  var first = time, last = time
+  while first > 0 and day[first] is not :known(:at(_, _)) { first -= 1 }
+  while last < day.size - 1 and day[last] is not :known(:at(_, _)) { last += 1 }
+  valid_fillings(world, day[first..last + 1]).is_empty()
+}
