@@ -36,6 +36,31 @@ test "lengths, worked out by hand" {
   expect is_near(chance(meals.exactly[4]), fourth_reached * overall)
 }
 
+// Both days open with 31 slots of sleep. Their later sleeps went on 219 times and never stopped, so
+// overall the chance of stopping is 0.5 / 220, and both got past each length that's used here.
+test "the first episode's lengths, worked out by hand" {
+  sleeps = learn_from(["sees", "seees"]).opening_lengths[sleep]
+  later = 0.5 / 220.0 / 3.0
+  (early, usual) = (later / 3.0, (2.0 + later) / 3.0)
+  usual_reached = (1.0 - early).powi(30)
+  expect is_near(chance(sleeps.exactly[1]), early)
+  expect is_near(chance(sleeps.at_least[31]), usual_reached)
+  expect is_near(chance(sleeps.exactly[31]), usual_reached * usual)
+  expect is_near(chance(sleeps.exactly[32]), usual_reached * (1.0 - usual) * later)
+}
+
+test "an activity that never opened a day has its later lengths there" {
+  habits = learn_from(["sees", "seees"])
+  expect habits.opening_lengths[eat] == habits.lengths[eat]
+}
+
+// No meal came later, so the first one leans on even odds at every length.
+test "an episode that takes the whole day isn't seen to stop" {
+  meals = learn_from(["e"]).opening_lengths[eat]
+  expect is_near(chance(meals.at_least[144]), F64(0.75).powi(143))
+  expect is_near(chance(meals.exactly[144]), F64(0.75).powi(143) * 0.5)
+}
+
 // Each day has 31 slots of sleep, a meal, and 111 slots of sleep that the day's end cuts short.
 test "the ends of the day don't count as the ends of a sleep" {
   habits = learn_from(List.filled(20, "sees"[..]))
