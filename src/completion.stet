@@ -1,6 +1,6 @@
 // Completes one diary: sends the gaps that nothing explains for review, and fills the others.
 import ./day { Day, Span, is_complete, slots_per_day, whole_day }
-import ./gaps { Review, find_stretches, is_anchor, obstacle, reviews_in }
+import ./gaps { Review, are_all_unfillable, find_stretches, is_anchor, obstacle, reviews_in }
 import ./minutes { DayMinutes, add_up, keeps_recorded_minutes, totals_a_day }
 import ./model { Model }
 import ./soundness
@@ -13,6 +13,7 @@ pub fn complete(model: Model, recorded: Day) -> Completion {
   claim soundness.fills_allowed_places(model.rules, recorded, result.likeliest)
   claim soundness.fills_required_travel(model.rules, recorded, result.likeliest)
   claim soundness.reviews_what_is_blank(recorded, result.likeliest, result.reviews)
+  claim are_all_unfillable(model.rules, recorded, result.reviews)
   claim totals_a_day(result.minutes) and keeps_recorded_minutes(recorded, result.minutes)
   claim result.minutes.unexplained == 10 * result.likeliest.count(slot => slot.activity() is none)
 
@@ -37,8 +38,11 @@ pub fn complete(model: Model, recorded: Day) -> Completion {
 // Returns the gaps that have no valid filling, and the sections of the day around their stretches.
 // A section's gaps are weighed together, since one episode may reach into several of them.
 fn set_aside_unexplained(model: Model, recorded: Day) -> (List<Review>, List<Span>) {
+  claim are_all_unfillable(model.rules, recorded, result.0)
+
   var reviews = List<Review>(), is_set_aside = [false; slots_per_day]
   for stretch in find_stretches(recorded) {
+    proof gaps.slice_is_stretch(recorded, stretch)
     reason = obstacle(model.rules, recorded[stretch.start..stretch.end]) else continue
     reviews.append(reviews_in(recorded, stretch, reason))
     for time in stretch.start..stretch.end { is_set_aside[time] = not is_anchor(recorded[time]) }

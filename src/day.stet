@@ -92,8 +92,12 @@ pub const whole_day = Span { start: 0, end: slots_per_day }
 
 pub fn Span.minutes(self) -> Int { (@end - @start) * slot_minutes }
 
+pub spec fn Span.contains(self, inner: Span) -> Bool { @start <= inner.start and inner.end <= @end }
+
 // Returns the longest runs of times within the span that pass the test.
 pub fn Span.runs(self, is_in: fn(Time) -> Bool) -> List<Span> {
+  claim every run in result { @contains(run) }
+
   var runs = List<Span>(), start = @start
   for time in @start..=@end {
     if time < @end and is_in(time) { continue }

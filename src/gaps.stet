@@ -1,6 +1,10 @@
 // Finds a day's gaps, and decides from the rules alone which of them can be filled.
 import ./day { Day, Doing, PlaceId, Slot, Span, slots_per_day, whole_day }
 import ./rules { Rules }
+import ./travel { Journeys, Owed, is_too_soon }
+import ./validity { fits, has_no_valid_filling, is_stretch, is_valid }
+
+part proofs/gaps
 
 // An anchor is a slot with both its activity and its place recorded. What's valid after one doesn't
 // depend on anything before it.
@@ -13,16 +17,30 @@ pub spec fn is_between_anchors(recorded: [Slot], span: Span) -> Bool {
     and every time in span.start + 1..span.end - 1 { recorded[time] is not :known(:at(_, _)) }
 }
 
+pub spec fn has_gap_in(recorded: [Slot], start: Int, end: Int) -> Bool {
+  any time in start..end {
+    0 <= time < recorded.size and recorded[time] is not :known(_)
+  }
+}
+
 // A stretch runs from one anchor to the next, or to an end of the day, and has a gap in it. It
 // includes its anchors. Its gaps have only recorded travel between them, so they share one journey.
 pub fn find_stretches(recorded: Day) -> List<Span> {
   claim every stretch in result { is_between_anchors(recorded, stretch) }
+  claim every stretch in result { has_gap_in(recorded, stretch.start, stretch.end) }
   claim every time, slot in recorded {
     slot is :known(_) or any stretch in result { stretch.start <= time < stretch.end }
   }
 
   var stretches = List<Span>(), start = 0, has_gap = false
   for time, slot in recorded {
+    invariant has_gap == has_gap_in(recorded, start, time)
+    invariant every stretch in stretches { has_gap_in(recorded, stretch.start, stretch.end) }
+    invariant every done in 0..start {
+      recorded[done] is :known(_)
+        or any stretch in stretches { stretch.start <= done < stretch.end }
+    }
+
     if slot is not :known(_) { has_gap = true }
     if is_anchor(slot) {
       if has_gap { stretches.push(Span { start, end: time + 1 }) }
@@ -42,22 +60,44 @@ pub table Reason | text: Str {
 
 // Returns why a stretch has no valid filling, or none if it has one.
 pub fn obstacle(rules: Rules, stretch: [Slot]) -> Reason? {
+  proved require is_stretch(stretch)
+  claim if result is not none { has_no_valid_filling(rules, stretch) }
+
   var reachable = Set.of([rules.journeys.nothing_owed()])
-  for slot in stretch {
+  for time, slot in stretch {
+    invariant misses_no_filling(rules, stretch, time, reachable)
+
     choices = one_for_each_place(rules.choices(slot))
     if choices.is_empty() { return :no_activity }
-    reachable = Set.of(
-      reachable.keys()
-        .flat_map(owed => choices.filter_map(doing => rules.journeys.step(owed, doing)))
-    )
+    next = step_each(rules.journeys, reachable, choices)
+    proof still_misses_none(rules, stretch, time, reachable, choices, next)
+    reachable = next
     if reachable.is_empty() { return :no_travel }
   }
 
   none
 }
 
+// Returns all that may be owed after one more slot.
+fn step_each(journeys: Journeys, reachable: Set<Owed>, choices: [Doing]) -> Set<Owed> {
+  claim has_each_step(journeys, reachable, choices, result)
+
+  var next = Set<Owed>()
+  for owed in reachable {
+    for doing in choices {
+      if journeys.step(owed, doing) is some(after) { next.add(after) }
+    }
+  }
+
+  next
+}
+
 // The rule on travel can't tell two activities in one place apart, or two ways to travel.
 fn one_for_each_place(doings: [Doing]) -> List<Doing> {
+  claim every doing in doings {
+    any kept in result { travels_alike(kept, doing) }
+  }
+
   Map.of(doings, doing => (Slot.known(doing).place(), doing)).values()
 }
 
@@ -70,7 +110,20 @@ pub fn count_gaps(recorded: Day) -> Int { gaps_in(recorded, whole_day).size }
 // A gap that nothing can explain, with the places recorded at each end of its stretch.
 pub data Review { gap: Span, from: PlaceId?, to: PlaceId?, reason: Reason }
 
+// Each gap lies between two anchors, or ends of the day, that no valid filling connects.
+pub spec fn are_all_unfillable(rules: Rules, recorded: Day, reviews: [Review]) -> Bool {
+  every review in reviews {
+    any stretch: Span {
+      is_between_anchors(recorded, stretch)
+        and stretch.contains(review.gap)
+        and has_no_valid_filling(rules, recorded[stretch.start..stretch.end])
+    }
+  }
+}
+
 pub fn reviews_in(recorded: Day, stretch: Span, reason: Reason) -> List<Review> {
+  claim every review in result { stretch.contains(review.gap) }
+
   from = recorded[stretch.start].place()
   to = recorded[stretch.end - 1].place()
   gaps_in(recorded, stretch).map(gap => Review { gap, from, to, reason })

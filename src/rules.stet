@@ -2,6 +2,7 @@
 import json { Json }
 import ./day { ActivityId, DayClock, Doing, PlaceId, Slot, Time, minutes_per_day, slot_minutes }
 import ./travel { Journeys, Shortcut }
+import ./validity { fits, is_allowed }
 
 // Travel happens between places, so it has none of its own.
 pub data Activity { name: Text, is_travel: Bool, places: List<PlaceId> }
@@ -68,6 +69,8 @@ pub fn Rules.is_broken_by(self, recorded: [Slot]) -> Bool {
 
 // Every activity in every place where it can happen, in the order of the rules file.
 pub fn Rules.allowed(self) -> List<Doing> {
+  claim every doing: Doing { result.has(doing) == is_allowed(self, doing) }
+
   var doings = List<Doing>()
   for id, activity in @activities {
     if activity.is_travel { doings.push(:travel(id)) }
@@ -79,6 +82,8 @@ pub fn Rules.allowed(self) -> List<Doing> {
 
 // What someone may have been doing in this slot. What they recorded stands, whatever the rules say.
 pub fn Rules.choices(self, slot: Slot) -> List<Doing> {
+  claim every doing: Doing { result.has(doing) == fits(self, slot, doing) }
+
   if slot is :known(doing) { return [doing] }
   @allowed().filter(doing => doing.agrees_with(slot))
 }

@@ -1,6 +1,8 @@
 // How much travel each change of place requires.
 import ./day { Doing, PlaceId, Slot, Time }
 
+part proofs/travel
+
 // `slots[from][to]` is the least number of slots that the journey takes.
 pub type Journeys { pub readonly slots: List<List<Time>> }
   claim every row in @slots { row.size == @slots.size }
@@ -36,9 +38,26 @@ pub fn Journeys.nothing_owed(self) -> Owed { List.filled(@slots.size, Time(0)) }
 
 // Returns what's owed after one more slot, or none if they can't have reached its place yet.
 pub fn Journeys.step(self, owed: Owed, doing: Doing) -> Owed? {
+  claim (result is none) == is_too_soon(owed, doing)
+  claim if result is some(after) { @follows(owed, doing, after) }
+
   match doing {
     :travel(_) => owed.map(slots => Time(max(slots - 1, 0)))
     :at(_, place) => if owed[place] == 0 { @slots[place] } else { none }
+  }
+}
+
+pub spec fn is_too_soon(owed: Owed, doing: Doing) -> Bool {
+  doing is :at(_, place) and owed.get(place) is some(slots) and slots > 0
+}
+
+// `after` is what's owed when one more slot has passed.
+pub spec fn Journeys.follows(self, before: Owed, doing: Doing, after: Owed) -> Bool {
+  match doing {
+    :travel(_) => {
+      after.size == before.size and every to, slots in after { slots == max(before[to] - 1, 0) }
+    }
+    :at(_, place) => place < @slots.size and after == @slots[place]
   }
 }
 
@@ -51,7 +70,7 @@ spec fn travel_before(slots: [Slot], time: Int) -> Int {
 }
 
 // The travel that's missing if someone is at `to` at this time, given where they were `earlier`.
-spec fn Journeys.shortfall(self, slots: [Slot], earlier: Int, time: Int, to: Int) -> Int {
+pub spec fn Journeys.shortfall(self, slots: [Slot], earlier: Int, time: Int, to: Int) -> Int {
   if slots.get(earlier) is some(:known(:at(_, from))) {
     @required(from, to) - (travel_before(slots, time) - travel_before(slots, earlier))
   } else {

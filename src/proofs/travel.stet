@@ -1,0 +1,38 @@
+part of travel
+
+// The travel that's still needed to reach `to` from the latest place before this time.
+spec fn Journeys.owed_at(self, slots: [Slot], time: Int, to: Int) -> Int {
+  decreases time
+  claim result >= 0
+
+  if time <= 0 { return 0 }
+  match slots.get(time - 1) {
+    some(:known(:at(_, from))) => @required(from, to)
+    some(:known(:travel(_))) => max(@owed_at(slots, time - 1, to) - 1, 0)
+    else => 0
+  }
+}
+
+// This is what someone owes when their slots before `time` have passed.
+pub spec fn Journeys.is_owed(self, owed: Owed, slots: [Slot], time: Int) -> Bool {
+  owed.size == @slots.size and every to, left in owed { left == @owed_at(slots, time, to) }
+}
+
+proof fn debt_has_a_cause(journeys: Journeys, slots: [Slot], time: Int, to: Int) {
+  require 0 <= time <= slots.size and journeys.owed_at(slots, time, to) > 0
+  claim any earlier in 0..time {
+    journeys.shortfall(slots, earlier, time, to) == journeys.owed_at(slots, time, to)
+  }
+
+  if slots[time - 1] is :known(:travel(_)) { debt_has_a_cause(journeys, slots, time - 1, to) }
+}
+
+pub proof fn is_never_too_soon(journeys: Journeys, slots: [Slot], time: Int, owed: Owed) {
+  require 0 <= time < slots.size and journeys.has_required_travel(slots)
+  require journeys.is_owed(owed, slots, time)
+  claim if slots[time] is :known(doing) { not is_too_soon(owed, doing) }
+
+  if slots[time] is :known(:at(_, to)) and journeys.owed_at(slots, time, to) > 0 {
+    debt_has_a_cause(journeys, slots, time, to)
+  }
+}
