@@ -20,8 +20,11 @@ pub type Habits {
   pub readonly lengths: List<Lengths>,
   pub readonly opening_lengths: List<Lengths>,
 }
+  claim every doing, kind in @kinds { @doings.get(kind) == doing }
 
 pub fn Habits.kind_of(self, doing: Doing) -> Kind {
+  claim @doings.get(result) == doing
+
   @kinds.get(doing) else panic("every doing is in the rules or in a diary that was read")
 }
 
