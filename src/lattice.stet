@@ -5,7 +5,11 @@ import ./day { Slot }
 import ./gaps { is_anchor }
 import ./habits { Kind }
 import ./model { Model, OwedId, nothing_owed }
+import ./travel { Owed, is_too_soon }
+import ./validity { fits, is_filled_move, is_valid }
 import ./weight { Weight }
+
+part proofs/lattice
 
 // What's true once the slot at `time` has passed.
 pub data State { time: Size, kind: Kind, owed: OwedId }
@@ -24,35 +28,70 @@ type Layer {
 
 pub type Lattice {
   model: read Model,
+  recorded: [Slot],
   opens_day: Bool,
   layers: List<Layer>,
   pub readonly points: List<Point>,
 }
+  claim @layers.size == @recorded.size > 0
+  claim @points.first() == :start and @points.last() == :finish
+  claim has_known_debts(@model, @points)
+  claim every time, layer in @layers { is_layer(@model, @recorded, @points, time, layer) }
 
 pub fn Lattice.new(model: Model, slots: [Slot], opens_day: Bool) -> Lattice {
   require not slots.is_empty()
+  claim identical(result.model, model) and result.recorded == slots
 
   var layers = List<Layer>(), points: List<Point> = [:start], has_gap = false
   for time, slot in slots {
+    invariant layers.size == time and points.first() == :start
+    invariant every done, layer in layers { is_layer(model, slots, points, done, layer) }
+    invariant has_known_debts(model, points)
+    invariant has_gap or has_no_open_gap(slots, time)
+
     kinds = model.rules.choices(slot).map(doing => model.habits.kind_of(doing))
     var first_points = List<Size?>.filled(model.habits.doings.size, none)
+    prove every kind in kinds { can_fill(model, slots, time, kind) }
+    spec before = points
     for kind in kinds {
+      invariant before.is_prefix_of(points) and points.first() == :start
+      invariant has_known_debts(model, points)
+      invariant are_first_points(model, slots, points, time, first_points)
+
+      spec so_far = points
+      spec firsts = first_points
       first_points[kind] = points.size
       add_points(edit points, model, time, kind)
+      proof first_points_stay(model, slots, so_far, points, time, firsts)
     }
+
+    proof layers_stay(model, slots, before, points, layers)
 
     layers.push(Layer { kinds, first_points, is_recorded_arrival: is_anchor(slot) and not has_gap })
     has_gap = slot is not :known(_) or (has_gap and not is_anchor(slot))
   }
 
+  proof layers_stay(model, slots, points, points + [:finish], layers)
   points.push(:finish)
-  Lattice { model, opens_day, layers, points }
+  Lattice { model, recorded: slots, opens_day, layers, points }
 }
 
 // At a place, what's owed follows from the place. On a journey it could be anything.
 fn add_points(edit points: List<Point>, model: Model, time: Size, kind: Kind) {
+  claim (old points).is_prefix_of(points)
+  claim if has_known_debts(model, old points) { has_known_debts(model, points) }
+  claim has_points(model, points, (old points).size, time, kind)
+
   if model.habits.doings[kind] is :travel(_) {
-    for owed in 0..model.steps.size { add_pair(edit points, State { time, kind, owed }) }
+    for owed in 0..model.steps.size {
+      invariant (old points).is_prefix_of(points) and points.size == (old points).size + 2 * owed
+      invariant if has_known_debts(model, old points) { has_known_debts(model, points) }
+      invariant every done in 0..owed {
+        is_pair(points, (old points).size + 2 * done, time, kind, done)
+      }
+
+      add_pair(edit points, State { time, kind, owed })
+    }
   } else {
     owed = model.steps[nothing_owed][kind] else panic("whoever owes nothing can be anywhere")
     add_pair(edit points, State { time, kind, owed })
@@ -67,6 +106,9 @@ fn add_pair(edit points: List<Point>, state: State) {
 // Returns the number of the point where an episode begins in this state, in the order that
 // `add_points` gave them. The next point is where one ends in it.
 fn Lattice.beginning(self, state: State) -> Size? {
+  claim if result is not none { can_fill(@model, @recorded, state.time, state.kind) }
+  claim if result is some(number) and state.owed < @model.owed.size { @is_pair_for(number, state) }
+
   first = try @layers[state.time].first_points[state.kind]
   if @model.habits.doings[state.kind] is :travel(_) { first + 2 * state.owed } else { first }
 }
@@ -112,6 +154,11 @@ fn Lattice.each_ending(self, first: State, visit: fn(Size, Weight)) {
   lengths = by_activity[activity]
   var owed = first.owed
   for time in first.time..@layers.size {
+    invariant every done in first.time..time { can_fill(@model, @recorded, done, first.kind) }
+    invariant if first.owed < @model.owed.size and habits.doings[first.kind] is :travel(_) {
+      has_gone_on(@model, first, time - first.time, owed)
+    }
+
     beginning = @beginning(State { time, kind: first.kind, owed }) else return
     length = time - first.time + 1
 
@@ -120,4 +167,18 @@ fn Lattice.each_ending(self, first: State, visit: fn(Size, Weight)) {
     visit(beginning + 1, if is_last { lengths.at_least[length] } else { lengths.exactly[length] })
     owed = @model.steps[owed][first.kind] else panic("an episode can always go on")
   }
+}
+
+// Returns the points that `each_step` passes. Only claims use it, since they can't name a callback.
+pub fn Lattice.next_points(self, from: Size) -> List<Size> {
+  claim every next in result { @is_step(from, next) }
+
+  var points = List<Size>()
+  @each_step(from, (next, _) => {
+    invariant every found in points { @is_step(from, found) }
+
+    points.push(next)
+  })
+
+  points
 }

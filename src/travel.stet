@@ -6,6 +6,7 @@ part proofs/travel
 // `slots[from][to]` is the least number of slots that the journey takes.
 pub type Journeys { pub readonly slots: List<List<Time>> }
   claim every row in @slots { row.size == @slots.size }
+  claim every place, row in @slots { row.get(place) == 0 }
 
   // Stopping on the way never saves travel.
   claim every from in 0..@slots.size, via in 0..@slots.size, to in 0..@slots.size {
@@ -17,6 +18,7 @@ pub data Shortcut { from: PlaceId, via: PlaceId, to: PlaceId }
 // Refuses a table with a shortcut, since a filling could use it to skip the required travel.
 pub fn Journeys.new(take slots: List<List<Time>>) -> Journeys {
   require every row in slots { row.size == slots.size }
+  require every place, row in slots { row[place] == 0 }
 
   for from in 0..slots.size {
     for via in 0..slots.size {
