@@ -5,11 +5,12 @@ import ./day { Slot }
 import ./gaps { is_anchor }
 import ./habits { Kind }
 import ./model { Model, OwedId, nothing_owed }
+import ./rules { Rules }
 import ./travel { Owed, is_too_soon }
 import ./validity { fits, is_filled_move, is_valid }
 import ./weight { Weight }
 
-part proofs/lattice
+part proofs/lattice, proofs/paths
 
 // What's true once the slot at `time` has passed.
 pub data State { time: Size, kind: Kind, owed: OwedId }
@@ -181,4 +182,28 @@ pub fn Lattice.next_points(self, from: Size) -> List<Size> {
   })
 
   points
+}
+
+// The points are joined by steps, and lead on from the start.
+spec fn Lattice.is_path(self, path: [Size]) -> Bool {
+  path.first() == 0 and every at in 1..path.size { @is_step(path[at - 1], path[at]) }
+}
+
+// Each point fills the slots up to its own with its kind.
+spec fn Lattice.filling_of(self, path: [Size]) -> [Slot] {
+  last = path.last() else return []
+  before = @filling_of(path[..path.size - 1])
+  some(:begins(state) | :ends(state)) = @points.get(last) else return before
+  doing = @model.habits.doings.get(state.kind) else return before
+  before + range_list(before.size, state.time + 1).map(_ => Slot.known(doing))
+}
+
+// So the expected minutes, which sum over these paths, count no filling that breaks a rule.
+pub proof fn every_path_is_valid(lattice: Lattice, path: [Size]) {
+  require lattice.is_path(path) and lattice.points.get(path[path.size - 1]) == :finish
+  claim is_valid(lattice.model.rules, lattice.recorded, lattice.filling_of(path))
+
+  filled = lattice.filling_of(path)
+  path_is_sound(lattice, path, filled)
+  sound_is_valid(lattice.model.rules, lattice.recorded, filled)
 }

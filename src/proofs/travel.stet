@@ -1,7 +1,7 @@
 part of travel
 
 // The travel that's still needed to reach `to` from the latest place before this time.
-spec fn Journeys.owed_at(self, slots: [Slot], time: Int, to: Int) -> Int {
+pub spec fn Journeys.owed_at(self, slots: [Slot], time: Int, to: Int) -> Int {
   decreases time
   claim result >= 0
 
@@ -35,4 +35,11 @@ pub proof fn is_never_too_soon(journeys: Journeys, slots: [Slot], time: Int, owe
   if slots[time] is :known(:at(_, to)) and journeys.owed_at(slots, time, to) > 0 {
     debt_has_a_cause(journeys, slots, time, to)
   }
+}
+
+pub proof fn travel_pays_off(journeys: Journeys, slots: [Slot], start: Int, end: Int, to: Int) {
+  require 0 <= start <= end <= slots.size
+  require every time in start..end { slots[time] is :known(:travel(_)) }
+  claim journeys.owed_at(slots, end, to)
+    == max(journeys.owed_at(slots, start, to) - (end - start), 0)
 }
