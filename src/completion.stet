@@ -1,6 +1,8 @@
 // Completes one diary: sends the gaps that nothing explains for review, and fills the others.
 import ./day { Day, Span, is_complete, slots_per_day, whole_day }
-import ./gaps { Review, are_all_unfillable, find_stretches, is_anchor, obstacle, reviews_in }
+import ./gaps {
+  Review, are_all_unfillable, find_stretches, is_anchor, is_anchored, obstacle, reviews_in,
+}
 import ./minutes { DayMinutes, add_up, keeps_recorded_minutes, totals_a_day }
 import ./model { Model }
 import ./soundness
@@ -40,13 +42,41 @@ pub fn complete(model: Model, recorded: Day) -> Completion {
 fn set_aside_unexplained(model: Model, recorded: Day) -> (List<Review>, List<Span>) {
   claim are_all_unfillable(model.rules, recorded, result.0)
 
+  // No section stops partway through a journey, where a filling could leave out the rest of it.
+  claim every section in result.1 { is_anchored(recorded, section) }
+
   var reviews = List<Review>(), is_set_aside = [false; slots_per_day]
   for stretch in find_stretches(recorded) {
+    invariant is_cut_at_anchors(recorded, is_set_aside)
+
     proof gaps.slice_is_stretch(recorded, stretch)
     reason = obstacle(model.rules, recorded[stretch.start..stretch.end]) else continue
     reviews.append(reviews_in(recorded, stretch, reason))
-    for time in stretch.start..stretch.end { is_set_aside[time] = not is_anchor(recorded[time]) }
+    spec before = is_set_aside
+    for time in stretch.start..stretch.end {
+      invariant every other in 0..slots_per_day {
+        is_set_aside[other]
+          == if stretch.start <= other < time {
+            not is_anchor(recorded[other])
+          } else {
+            before[other]
+          }
+      }
+
+      is_set_aside[time] = not is_anchor(recorded[time])
+    }
   }
 
   (reviews, whole_day.runs(time => not is_set_aside[time]))
+}
+
+// Wherever a slot that's set aside meets one that isn't, the one that isn't is an anchor.
+spec fn is_cut_at_anchors(recorded: Day, is_set_aside: [Bool; slots_per_day]) -> Bool {
+  every time in 1..slots_per_day {
+    match (is_set_aside[time - 1], is_set_aside[time]) {
+      (true, false) => is_anchor(recorded[time])
+      (false, true) => is_anchor(recorded[time - 1])
+      else => true
+    }
+  }
 }

@@ -97,6 +97,11 @@ pub spec fn Span.contains(self, inner: Span) -> Bool { @start <= inner.start and
 // Returns the longest runs of times within the span that pass the test.
 pub fn Span.runs(self, is_in: fn(Time) -> Bool) -> List<Span> {
   claim every run in result { @contains(run) }
+  claim every run in result {
+    (every time in run.start..run.end { is_in(time) })
+      and (run.start == @start or not is_in(run.start - 1))
+      and (run.end == @end or not is_in(run.end))
+  }
 
   var runs = List<Span>(), start = @start
   for time in @start..=@end {

@@ -10,10 +10,15 @@ part proofs/gaps
 // depend on anything before it.
 pub fn is_anchor(slot: Slot) -> Bool { slot is :known(:at(_, _)) }
 
-pub spec fn is_between_anchors(recorded: [Slot], span: Span) -> Bool {
+// Each end of the span is an anchor, or an end of the day.
+pub spec fn is_anchored(recorded: [Slot], span: Span) -> Bool {
   span.end <= recorded.size
     and (span.start == 0 or recorded[span.start] is :known(:at(_, _)))
     and (span.end == recorded.size or recorded[span.end - 1] is :known(:at(_, _)))
+}
+
+pub spec fn is_between_anchors(recorded: [Slot], span: Span) -> Bool {
+  is_anchored(recorded, span)
     and every time in span.start + 1..span.end - 1 { recorded[time] is not :known(:at(_, _)) }
 }
 
