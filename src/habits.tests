@@ -1,6 +1,6 @@
 import ./samples {
-  bus, day_of, eat, example_diaries, example_rules, home, is_near, office, shop, shopping, sleep,
-  work,
+  bus, day_of, eat, example_diaries, example_rules, garden, home, is_near, leisure, office, shop,
+  shopping, sleep, work,
 }
 
 fn learn_from(days: [Str]) -> Habits {
@@ -85,4 +85,20 @@ test "a diary with a gap teaches nothing, even if it breaks the rules" {
   expect beside.successions[..10].map(row => copy row[..10]) == alone.successions
   expect beside.doings == alone.doings + [Doing.at(sleep, office)]
   expect beside.kind_of(:at(shopping, shop)) == 5
+}
+
+// Of the 4 episodes, 2 are sleep, and there's one of leisure in each place.
+test "the same activity in a new place is a new episode" {
+  habits = learn_from(["slgs"])
+  expect is_near(
+    habits.chance_of(:at(leisure, home), :at(leisure, garden)),
+    (1.0 + 2.0 / 13.0) / 2.0,
+  )
+  expect is_near(chance(habits.lengths[leisure].exactly[1]), (2.0 + 2.5 / 3.0) / 3.0)
+}
+
+// It has sleep at the office, and no travel there or back.
+test "a complete diary is learned from even if it breaks the rules" {
+  habits = learn_from(["szs"])
+  expect is_near(habits.chance_of(:at(sleep, home), :at(sleep, office)), (1.0 + 2.0 / 11.0) / 2.0)
 }
