@@ -34,6 +34,8 @@ test "mistakes in the diaries are named" {
   expect refusal(",04:00,05:00,eat,home") == "line 2: the diary has no id"
   expect refusal("a,04:00,05:05,eat,home")
     == `line 2: "05:05" isn't a time in tens of minutes, such as 07:30`
+  expect refusal("a,4,05:00,eat,home")
+    == `line 2: "4" isn't a time in tens of minutes, such as 07:30`
   expect refusal("a,23:00,07:00,sleep,home")
     == "line 2: the end has to be after the start, in a day that starts at 04:00"
   expect refusal("a,05:00,05:00,eat,home").starts_with("line 2: the end has to be after")
@@ -41,6 +43,8 @@ test "mistakes in the diaries are named" {
     == `line 3: "a" already has a row for 04:50`
   expect refusal("a,04:00,05:00,swim,home") == `line 2: the rules have no activity "swim"`
   expect refusal("a,04:00,05:00,eat,pool") == `line 2: the rules have no place "pool"`
+  expect refusal("a,04:00,05:00,Eat,home") == `line 2: the rules have no activity "Eat"`
+  expect refusal("a,04:00,05:00,eat,Home") == `line 2: the rules have no place "Home"`
   expect refusal("a,04:00,05:00,bus,home")
     == `line 2: "bus" is travel, so its place has to be empty`
   expect refusal("a,04:00").ends_with("cells than the header, on line 2")

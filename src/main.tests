@@ -55,6 +55,86 @@ test "the example" with scenarios {
   })
 }
 
+// Nothing can happen in the attic. Each gap has one valid filling or none, so all is known by hand.
+test "every kind of review is written out in full, in a day that starts at midnight"
+    with scenarios {
+  with_example(() => {
+    write_file(
+      "rules.json",
+      """
+        \{
+          "day_starts": "00:00",
+          "places": ["home", "office", "attic"],
+          "activities": \{ "sleep": ["home"], "work": ["office"], "+1": ["home"] },
+          "travel_activities": ["bus"],
+          "travel_minutes": \{ "home": \{ "office": 40 }, "attic": \{ "office": 40 } }
+        }
+        """,
+    )
+    write_file(
+      "diaries.csv",
+      """
+        diary,start,end,activity,place
+        =ann,00:00,24:00,+1,home
+        bo,00:00,08:00,sleep,home
+        bo,08:00,08:10,sleep,
+        bo,08:10,08:20,bus,
+        bo,08:30,17:00,work,office
+        bo,17:40,23:00,sleep,home
+        bo,23:00,24:00,,attic
+        cy,00:00,08:00,sleep,home
+        cy,08:10,24:00,work,office
+        """,
+    )
+    expect run_command(command) == CommandResult {
+      stdout: "Diaries: 3, of which 1 complete\nGaps: 5, of which 4 for review\n",
+    }
+
+    expect read_file("out/review.csv") == """
+      diary,start,end,minutes,from,to,reason
+      bo,08:00,08:10,10,home,office,the required travel doesn't fit
+      bo,08:20,08:30,10,home,office,the required travel doesn't fit
+      bo,23:00,00:00,60,home,attic,no activity can happen where the diary requires
+      cy,08:00,08:10,10,home,office,the required travel doesn't fit
+
+      """
+    expect read_file("out/likeliest.csv") == """
+      diary,start,end,activity,place,source
+      =ann,00:00,00:00,+1,home,recorded
+      bo,00:00,08:00,sleep,home,recorded
+      bo,08:00,08:10,sleep,,review
+      bo,08:10,08:20,bus,,recorded
+      bo,08:20,08:30,,,review
+      bo,08:30,17:00,work,office,recorded
+      bo,17:00,17:40,bus,,filled
+      bo,17:40,23:00,sleep,home,recorded
+      bo,23:00,00:00,,attic,review
+      cy,00:00,08:00,sleep,home,recorded
+      cy,08:00,08:10,,,review
+      cy,08:10,00:00,work,office,recorded
+
+      """
+    expect read_file("out/minutes.csv") == """
+      diary,activity,recorded_minutes,expected_minutes
+      =ann,sleep,0,0.00
+      =ann,work,0,0.00
+      =ann,+1,1440,1440.00
+      =ann,bus,0,0.00
+      bo,sleep,810,810.00
+      bo,work,510,510.00
+      bo,+1,0,0.00
+      bo,bus,10,50.00
+      bo,,0,70.00
+      cy,sleep,480,480.00
+      cy,work,950,950.00
+      cy,+1,0,0.00
+      cy,bus,0,0.00
+      cy,,0,10.00
+
+      """
+  })
+}
+
 test "the likeliest days read back as diaries, with only the reviewed gap left" with scenarios {
   with_example(() => {
     write_file("diaries.csv", diaries_csv.replace("eli", `"Eli, ""Jr"""`))
@@ -123,5 +203,14 @@ test "recorded slots that break the rules are kept, with a warning" with scenari
     expect result.stderr
       == "daygaps: recorded slots break the rules in 1 diary, and are kept. The first is fay\n"
     expect rows_of("fay", "likeliest.csv").contains(rows.replace("\n", ",recorded\n"))
+  })
+}
+
+test "the warning counts the diaries that break the rules, and names the first" with scenarios {
+  with_example(() => {
+    rows = "gus,09:00,10:00,sleep,office\nfay,09:00,10:00,work,home\n"
+    write_file("diaries.csv", diaries_csv + rows)
+    expect run_command(command).stderr
+      == "daygaps: recorded slots break the rules in 2 diaries, and are kept. The first is gus\n"
   })
 }
