@@ -171,6 +171,11 @@ test "the output never replaces an input" with scenarios {
     expect run_command("rules.json review.csv .")
       == failure(2, "review.csv would be replaced by the output")
     expect read_file("review.csv") == diaries_csv
+
+    write_file("minutes.csv", rules_json)
+    expect run_command("minutes.csv diaries.csv .")
+      == failure(2, "minutes.csv would be replaced by the output")
+    expect read_file("minutes.csv")?.bytes == rules_json
   })
 }
 
@@ -181,6 +186,30 @@ test "a full disk exits with 3, and leaves no report of an earlier run" with sce
     main_host().edit_disk(disk => disk.free_bytes = 0)
     expect run_command(command).exit_code == 3
     expect Report.all.all(report => read_file("out/{report.file_name}") is none)
+  })
+}
+
+fn reports_in(folder: Str) -> List<Text?> {
+  Report.all.map(report => read_file("{folder}/{report.file_name}"))
+}
+
+// Whether each report is missing, or is the whole one from that run.
+fn is_part_of(found: [Text?], run: [Text?]) -> Bool {
+  Report.all.all(report => found[Int(report)] is none or found[Int(report)] == run[Int(report)])
+}
+
+test "a kill, a power loss or a failing disk never mixes two runs' reports" with scenarios {
+  set_time_limit(120s)
+  with_example(() => {
+    write_file("other.csv", diaries_csv.replace("eli", "flo"))  // That changes all three reports.
+    expect run_command(command).exit_code == 0
+    expect run_command("rules.json other.csv reference").exit_code == 0
+    (earlier, later) = (reports_in("out"), reports_in("reference"))
+
+    result = simulate(() => run_command("rules.json other.csv out"))
+    found = reports_in("out")
+    expect is_part_of(found, earlier) or is_part_of(found, later)
+    if result.exit_code == 0 { expect found == later }
   })
 }
 
