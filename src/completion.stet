@@ -49,7 +49,6 @@ fn set_aside_unexplained(model: Model, recorded: Day) -> (List<Review>, List<Spa
   for stretch in find_stretches(recorded) {
     invariant is_cut_at_anchors(recorded, is_set_aside)
 
-    proof gaps.slice_is_stretch(recorded, stretch)
     reason = obstacle(model.rules, recorded[stretch.start..stretch.end]) else continue
     reviews.append(reviews_in(recorded, stretch, reason))
     spec before = is_set_aside

@@ -53,20 +53,12 @@ pub fn Lattice.new(model: Model, slots: [Slot], opens_day: Bool) -> Lattice {
     kinds = model.rules.choices(slot).map(doing => model.habits.kind_of(doing))
     var first_points = List<Size?>.filled(model.habits.doings.size, none)
     prove every kind in kinds { can_fill(model, slots, time, kind) }
-    spec before = points
     for kind in kinds {
-      invariant before.is_prefix_of(points) and points.first() == :start
-      invariant has_known_debts(model, points)
       invariant are_first_points(model, slots, points, time, first_points)
 
-      spec so_far = points
-      spec firsts = first_points
       first_points[kind] = points.size
       add_points(edit points, model, time, kind)
-      proof first_points_stay(model, slots, so_far, points, time, firsts)
     }
-
-    proof layers_stay(model, slots, before, points, layers)
 
     layers.push(Layer { kinds, first_points, is_recorded_arrival: is_anchor(slot) and not has_gap })
     has_gap = slot is not :known(_) or (has_gap and not is_anchor(slot))
@@ -86,10 +78,6 @@ fn add_points(edit points: List<Point>, model: Model, time: Size, kind: Kind) {
   if model.habits.doings[kind] is :travel(_) {
     for owed in 0..model.steps.size {
       invariant (old points).is_prefix_of(points) and points.size == (old points).size + 2 * owed
-      invariant if has_known_debts(model, old points) { has_known_debts(model, points) }
-      invariant every done in 0..owed {
-        is_pair(points, (old points).size + 2 * done, time, kind, done)
-      }
 
       add_pair(edit points, State { time, kind, owed })
     }

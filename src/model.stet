@@ -50,17 +50,12 @@ pub fn Model.learn(rules: Rules, diaries: [Diary]) -> Model {
   var ids: Map<Owed, OwedId> = Map.of_pairs([(found[0], nothing_owed)])
   var steps = List<List<OwedId?>>()
   while steps.size < found.size {
-    invariant steps.size <= found.size
-      and found.size > 0
-      and rules.journeys.is_owed(found[0], [], 0)
     invariant every owed, id in ids { found.get(id) == owed }
     invariant every id, row in steps { is_row(rules.journeys, habits.doings, found, id, row) }
 
     var row = List<OwedId?>()
     for kind, doing in habits.doings {
-      invariant steps.size < found.size and rules.journeys.is_owed(found[0], [], 0)
       invariant every owed, id in ids { found.get(id) == owed }
-      invariant every id, done in steps { is_row(rules.journeys, habits.doings, found, id, done) }
       invariant is_row(rules.journeys, habits.doings[..kind], found, steps.size, row)
 
       owed = rules.journeys.step(found[steps.size], doing) else {

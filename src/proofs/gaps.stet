@@ -62,11 +62,3 @@ spec fn has_each_step(
     is_too_soon(owed, doing) or any after in to { journeys.follows(owed, doing, after) }
   }
 }
-
-pub proof fn slice_is_stretch(recorded: [Slot], span: Span) {
-  require is_between_anchors(recorded, span) and has_gap_in(recorded, span.start, span.end)
-  claim is_stretch(recorded[span.start..span.end])
-
-  slots = recorded[span.start..span.end]
-  prove every time in span.start..span.end { slots[time - span.start] == recorded[time] }
-}

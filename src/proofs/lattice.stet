@@ -63,18 +63,6 @@ spec fn is_layer(model: Model, recorded: [Slot], points: [Point], time: Int, lay
     and (not layer.is_recorded_arrival or is_recorded_arrival(recorded, time))
 }
 
-proof fn first_points_stay(
-  model: Model,
-  recorded: [Slot],
-  points: [Point],
-  more: [Point],
-  time: Int,
-  firsts: [Size?],
-) {
-  require points.is_prefix_of(more) and are_first_points(model, recorded, points, time, firsts)
-  claim are_first_points(model, recorded, more, time, firsts)
-}
-
 proof fn layers_stay(
   model: Model,
   recorded: [Slot],
@@ -84,9 +72,7 @@ proof fn layers_stay(
 ) {
   require points.is_prefix_of(more)
   require every time, layer in layers { is_layer(model, recorded, points, time, layer) }
-  claim every time, layer in layers { is_layer(model, recorded, more, time, layer) } by {
-    first_points_stay(model, recorded, points, more, time, layer.first_points)
-  }
+  claim every time, layer in layers { is_layer(model, recorded, more, time, layer) }
 }
 
 // At a place, the point has the one id that the model gives for being there.

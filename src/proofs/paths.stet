@@ -70,8 +70,8 @@ proof fn path_is_sound(lattice: Lattice, path: [Size], filled: [Slot]) {
 
   if path.size > 1 {
     path_is_sound(lattice, path[..path.size - 1], filled)
-    prove lattice.is_step(path[path.size - 2], path[path.size - 1])
     match (lattice.points[path[path.size - 2]], lattice.points[path[path.size - 1]]) {
+      // The first episode begins like any other, with nothing owed.
       (:start, :begins(first)) => beginning_is_sound(lattice, nothing_owed, first, filled)
       (:ends(last), :begins(first)) => beginning_is_sound(lattice, last.owed, first, filled)
       (:begins(first), :ends(last)) => episode_is_sound(lattice, first, last, filled)
@@ -95,8 +95,6 @@ proof fn shortfall_is_owed(
     <= rules.journeys.owed_at(filled, time, to)
   decreases time
 
-  prove is_sound_slot(rules, recorded, filled, time - 1)
-
   if earlier < time - 1 {
     via = if filled[time - 1] is :known(:at(_, place)) { place } else { to }
     shortfall_is_owed(rules, recorded, filled, earlier, time - 1, via)
@@ -112,8 +110,6 @@ proof fn sound_is_valid(rules: Rules, recorded: [Slot], filled: [Slot]) {
       rules.journeys.shortfall(filled, earlier, time, to) <= 0
     }
   } by {
-    prove is_sound_slot(rules, recorded, filled, time)
-      and is_sound_slot(rules, recorded, filled, earlier)
     if filled[time] is :known(:at(_, to)) {
       shortfall_is_owed(rules, recorded, filled, earlier, time, to)
     }
