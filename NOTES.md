@@ -28,7 +28,9 @@
 - A half-recorded slot is part of a gap, so its diary isn't complete, and isn't learned from.
 - A complete diary is learned from even if it breaks the rules. A warning counts the diaries whose
   wholly recorded slots break them, and names the first.
-- An episode just after an unexplained gap is weighed as if it began there.
+- An episode just after an unexplained gap is weighed as if it began there, though not as the day's
+  first. One just before it is only known to last at least that long. Recorded travel that shares
+  the gap's journey isn't weighed with either.
 - A diary with nothing recorded is filled like any other.
 - Any mix of travel activities counts toward a journey. Its minutes are rounded up to whole slots,
   and may be at most a day.

@@ -70,10 +70,20 @@ hundredth of a minute so that the day adds up.
 
 ## What's proved and what's tested
 
-**Proved:** a day's expected minutes and the minutes left blank total exactly twenty-four hours, and
-no activity gets fewer minutes than were recorded for it. The step that the search uses to track
-travel accepts a run of slots exactly when every two places in it have the required travel between
-them.
+A filling is *valid* if it keeps what was recorded, puts each filled activity in a place where it can
+happen, and has the required travel between any two places on the way from the wholly recorded place
+before a gap to the one after it. [src/validity.stet](src/validity.stet) says that exactly.
+
+**Proved,** for any rules and diaries once they've been read:
+- A day's expected minutes and the minutes left blank total exactly twenty-four hours, and no
+  activity gets fewer minutes than were recorded for it.
+- A gap is sent for review only if it has no valid filling, together with any gaps that share its
+  journey.
+- The fillings are weighed as the paths through a graph, and every one of those paths is a valid
+  filling. Where a review divides the day, no part that's weighed stops partway through a journey.
+
+The proofs stop at the graph's paths, and don't cover their weights or the sums over them. They also
+don't rule out a run that stops at an internal error, before anything is written.
 
 **Checked on every diary,** before anything is written, by a check that's proved to ensure these
 things of the likeliest filling:
@@ -81,10 +91,15 @@ things of the likeliest filling:
 - Each filled activity is in a place where it can happen.
 - Wherever something was filled, there's the required travel from the wholly recorded place before
   it to the one after it, and between any two places on the way.
-- A gap that's sent for review is left as it was, and every other gap is filled.
+- A gap that's sent for review is left as it was, and every other gap is filled. So a gap with no
+  valid filling can't escape review.
 
-**Only tested:** that the expected minutes are the weighted mean over just the valid fillings, that
-the likeliest is the heaviest, and that a gap goes to review only if it has no valid filling. Those
-are compared with a list of every filling of small gaps. The learned chances are compared with ones
-worked out by hand. Reading and writing the files is only tested too, in part on a made-up survey of
-4,000 diaries whose hidden slots are known.
+**Only tested:**
+- That the graph has each valid filling once, that the expected minutes are their weighted mean, and
+  that the likeliest is the heaviest. Those are compared with a list of every filling, for small gaps
+  and for whole days with and without reviews. The rules tried are the example's, ones with journeys
+  of up to 20 hours that differ each way, and generated ones.
+- The learned chances, which are compared with ones worked out by hand.
+- The reason and the places that are given for a review, and the warning about recorded slots.
+- Reading and writing the files, in part on a made-up survey of 4,000 diaries whose hidden slots are
+  known. Saving is also tried with simulated kills, power losses and disk failures.

@@ -1,3 +1,4 @@
+// How the points are numbered, and what each step between them has to be.
 part of lattice
 
 spec fn can_fill(model: Model, recorded: [Slot], time: Int, kind: Int) -> Bool {
@@ -18,12 +19,14 @@ spec fn is_recorded_arrival(recorded: [Slot], time: Int) -> Bool {
   recorded.get(time) is some(:known(:at(_, _))) and has_no_open_gap(recorded, time)
 }
 
+// Each point's `owed` is one of the model's ids.
 spec fn has_known_debts(model: Model, points: [Point]) -> Bool {
   every point in points {
     if point is :begins(state) | :ends(state) { state.owed < model.owed.size }
   }
 }
 
+// An episode begins in this state at this point, and ends in it at the next.
 spec fn is_pair(points: [Point], number: Int, time: Int, kind: Int, owed: Int) -> Bool {
   points.get(number) is some(:begins(state))
     and points.get(number + 1) is some(:ends(same))
@@ -85,6 +88,7 @@ spec fn Lattice.is_pair_for(self, number: Int, state: State) -> Bool {
   }
 }
 
+// The state's kind fits its slot, and comes in time for someone who owed `before`.
 spec fn Lattice.can_begin(self, before: Int, state: State) -> Bool {
   can_fill(@model, @recorded, state.time, state.kind)
     and @model.habits.doings.get(state.kind) is some(doing)
@@ -94,7 +98,7 @@ spec fn Lattice.can_begin(self, before: Int, state: State) -> Bool {
     and @model.rules.journeys.follows(owed, doing, after)
 }
 
-// After this many more slots of the same doing.
+// `owed` is what's left after this many more slots of the first state's kind.
 spec fn has_gone_on(model: Model, first: State, slots: Int, owed: Int) -> Bool {
   model.owed.get(first.owed) is some(before)
     and model.owed.get(owed) is some(after)
