@@ -70,9 +70,9 @@ hundredth of a minute so that the day adds up.
 
 ## What's proved and what's tested
 
-A filling is *valid* if it keeps what was recorded, puts each filled activity in a place where it can
-happen, and has the required travel between any two places on the way from the wholly recorded place
-before a gap to the one after it. [src/validity.stet](src/validity.stet) says that exactly.
+A filling is *valid* if it keeps what was recorded, puts each filled activity in a place where it
+can happen, and has the required travel between any two places on the way from the wholly recorded
+place before a gap to the one after it. [src/validity.stet](src/validity.stet) says that exactly.
 
 **Proved,** for any rules and diaries once they've been read:
 - A day's expected minutes and the minutes left blank total exactly twenty-four hours, and no
@@ -96,9 +96,9 @@ things of the likeliest filling:
 
 **Only tested:**
 - That the graph has each valid filling once, that the expected minutes are their weighted mean, and
-  that the likeliest is the heaviest. Those are compared with a list of every filling, for small gaps
-  and for whole days with and without reviews. The rules tried are the example's, ones with journeys
-  of up to 20 hours that differ each way, and generated ones.
+  that the likeliest is the heaviest. Those are compared with a list of every filling, for small
+  gaps and for whole days with and without reviews. The rules tried are the example's, ones with
+  journeys of up to 20 hours that differ each way, and generated ones.
 - The learned chances, which are compared with ones worked out by hand.
 - The reason and the places that are given for a review, and the warning about recorded slots.
 - Reading and writing the files, in part on a made-up survey of 4,000 diaries whose hidden slots are
