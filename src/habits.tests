@@ -78,6 +78,15 @@ test "the chances of an activity's lengths add up to one" {
   }
 }
 
+fn total_chance(weights: [Weight]) -> F64 { weights.sum(weight => chance(weight)) }
+
+// The second diary has sleep at the office, which the rules don't allow.
+test "a day opens with something, and something follows a sleep" {
+  habits = learn_from([each("sees", "szs")])
+  expect is_near(total_chance(habits.successions[habits.kind_of(:at(sleep, home))]), 1.0)
+  expect is_near(total_chance(habits.openings), 1.0)
+}
+
 test "a diary with a gap teaches nothing, even if it breaks the rules" {
   alone = learn_from(["sees"])
   beside = learn_from(["sees", "sppEps", "sz.s"])
