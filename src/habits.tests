@@ -1,7 +1,9 @@
+import random
 import ./samples {
   bus, day_of, eat, example_diaries, example_rules, garden, home, is_near, leisure, office, shop,
   shopping, sleep, work,
 }
+import ./worlds { random_world }
 
 fn learn_from(days: [Str]) -> Habits {
   Habits.learn(example_rules(), days.map(letters => Diary { id: letters, slots: day_of(letters) }))
@@ -85,6 +87,25 @@ test "a day opens with something, and something follows a sleep" {
   habits = learn_from([each("sees", "szs")])
   expect is_near(total_chance(habits.successions[habits.kind_of(:at(sleep, home))]), 1.0)
   expect is_near(total_chance(habits.openings), 1.0)
+}
+
+type Pick = Int where 0 <= it < 9
+
+// A world's rules seldom allow all that these diaries have.
+test "under any rules and complete diaries, the chances of what comes next add up to one" (
+  seed: u64,
+  days: [List<Pick>; 3],
+) {
+  var rng = random.new(seed)
+  diaries = days.map(picks => {
+    var letters = "s"
+    for pick in picks { letters.push("selgwpfbz"[pick]) }
+    Diary { id: letters, slots: day_of(letters, start: 0) }
+  })
+
+  habits = Habits.learn(random_world(edit rng).rules(), diaries)
+  expect is_near(total_chance(habits.openings), 1.0)
+  for chances in habits.successions { expect is_near(total_chance(chances), 1.0) }
 }
 
 test "a diary with a gap teaches nothing, even if it breaks the rules" {
