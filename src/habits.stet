@@ -68,12 +68,21 @@ fn Counts.add_day(edit self, day: Day, kinds: Map<Doing, Kind>) {
 
 // Returns the chance that each kind comes next, given how often it was `seen` to. One imagined
 // episode more is shared out by how common each kind is, so that no succession is impossible.
+//
+// A kind that breaks the rules, and is only in diaries with gaps, mustn't change what's learned. So
+// it takes no share from the others, and is as likely as an allowed kind that nobody did.
 fn Counts.chances(self, seen: [Int], after: Kind?, allowed_kinds: Size) -> List<Weight> {
-  others = @episodes.sum() - (after.map(kind => @episodes[kind]) else 0)
+  var shares = 0
+  for kind, episodes in @episodes {
+    if after != kind and (kind < allowed_kinds or episodes > 0) { shares += episodes + 1 }
+  }
+
   total = F64(seen.sum() + 1)
   List.filled_by(seen.size, kind => {
     if after == kind { return Weight.zero() }
-    imagined = F64(@episodes[kind] + 1) / F64(others + allowed_kinds)
+
+    // There are no shares after the one kind that a survey knows.
+    imagined = if shares == 0 { 1.0 } else { F64(@episodes[kind] + 1) / F64(shares) }
     Weight.of_chance((F64(seen[kind]) + imagined) / total)
   })
 }

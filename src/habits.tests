@@ -15,13 +15,14 @@ fn Habits.chance_of(self, from: Doing, to: Doing) -> F64 {
   chance(@successions[@kind_of(from)][@kind_of(to)])
 }
 
-// Of the 6 episodes, 4 are sleep and 2 are meals. The rules allow 10 kinds.
+// Of the 6 episodes, 4 are sleep and 2 are meals. The rules allow 10 kinds, so the imagined episode
+// has 16 shares, less those of the kind that it follows: 5 for sleep, 3 for a meal and 1 for work.
 test "successions, worked out by hand" {
   habits = learn_from(["sees", "seees"])
-  expect is_near(habits.chance_of(:at(sleep, home), :at(eat, home)), (2.0 + 3.0 / 12.0) / 3.0)
-  expect is_near(habits.chance_of(:at(eat, home), :at(sleep, home)), (2.0 + 5.0 / 14.0) / 3.0)
-  expect is_near(habits.chance_of(:at(eat, home), :travel(bus)), 1.0 / 14.0 / 3.0)
-  expect is_near(habits.chance_of(:at(work, office), :at(sleep, home)), 5.0 / 16.0)
+  expect is_near(habits.chance_of(:at(sleep, home), :at(eat, home)), (2.0 + 3.0 / 11.0) / 3.0)
+  expect is_near(habits.chance_of(:at(eat, home), :at(sleep, home)), (2.0 + 5.0 / 13.0) / 3.0)
+  expect is_near(habits.chance_of(:at(eat, home), :travel(bus)), 1.0 / 13.0 / 3.0)
+  expect is_near(habits.chance_of(:at(work, office), :at(sleep, home)), 5.0 / 15.0)
   expect habits.chance_of(:at(eat, home), :at(eat, home)) == 0.0
   expect is_near(chance(habits.openings[0]), (2.0 + 5.0 / 16.0) / 3.0)
 }
@@ -117,12 +118,26 @@ test "a diary with a gap teaches nothing, even if it breaks the rules" {
   expect beside.kind_of(:at(shopping, shop)) == 5
 }
 
+test "where the rules allow just one kind, a recorded one that breaks them can still follow it" {
+  rules = Rules.parse("""
+    \{
+      "day_starts": "04:00",
+      "places": ["home", "garden", "office"],
+      "activities": \{ "sleep": ["home"] },
+      "travel_activities": [],
+      "travel_minutes": \{}
+    }
+    """)
+  diaries = [Diary { id: "a", slots: day_of("s") }, Diary { id: "b", slots: day_of("s.z") }]
+  expect Habits.learn(rules, diaries).chance_of(:at(sleep, home), :at(sleep, office)) == 1.0
+}
+
 // Of the 4 episodes, 2 are sleep, and there's one of leisure in each place.
 test "the same activity in a new place is a new episode" {
   habits = learn_from(["slgs"])
   expect is_near(
     habits.chance_of(:at(leisure, home), :at(leisure, garden)),
-    (1.0 + 2.0 / 13.0) / 2.0,
+    (1.0 + 2.0 / 12.0) / 2.0,
   )
   expect is_near(chance(habits.lengths[leisure].exactly[1]), (2.0 + 2.5 / 3.0) / 3.0)
 }

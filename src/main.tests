@@ -31,12 +31,12 @@ test "the example" with scenarios {
         + "eli,07:40,08:00,20,home,office,the required travel doesn't fit\n"
     expect rows_of("eli", "minutes.csv") == """
       eli,sleep,510,510.01
-      eli,eat,80,82.30
-      eli,work,540,561.43
+      eli,eat,80,82.31
+      eli,work,540,561.42
       eli,shopping,0,1.17
       eli,leisure,230,230.01
-      eli,walk,0,0.97
-      eli,bus,0,34.11
+      eli,walk,0,0.98
+      eli,bus,0,34.10
       eli,,0,20.00
       """
     expect rows_of("eli", "likeliest.csv") == """
