@@ -30,6 +30,11 @@ test "columns are found by name, and cells are trimmed" {
   expect diary.id == "a" and diary.slots[0] == :known(:at(eat, home))
 }
 
+test "two other columns may have the same name" {
+  text = "diary,start,end,activity,place,with,{each("with", "With")}\na,04:00,04:10,eat,home,b,c\n"
+  expect read_diaries(text, example_rules()) == read_rows("a,04:00,04:10,eat,home")
+}
+
 test "mistakes in the diaries are named" {
   expect refusal(",04:00,05:00,eat,home") == "line 2: the diary has no id"
   expect refusal("a,04:00,05:05,eat,home")
