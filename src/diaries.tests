@@ -1,4 +1,4 @@
-import ./samples { bus, diaries_csv, eat, example_rules, home, sleep }
+import ./samples { bus, diaries_csv, eat, example_diaries, example_rules, home, sleep }
 
 fn read_rows(rows: Str) -> List<Diary> {
   read_diaries("diary,start,end,activity,place\n{rows}", example_rules())
@@ -35,6 +35,29 @@ test "two other columns may have the same name" {
   expect read_diaries(text, example_rules()) == read_rows("a,04:00,04:10,eat,home")
 }
 
+type Position = Int where 0 <= it <= 5
+type Heading = Int where 0 <= it < 6
+
+test "other columns change nothing, whatever their names and places" (
+  others: List<(Position, Heading)>,
+) {
+  var rows = csv.rows(diaries_csv, ',')
+  for (position, heading) in others {
+    rows[0].insert(position, ["", " ", "note", "Note", " note", "place2"][heading])
+    for edit row in rows[1..] { row.insert(position, "eat") }
+  }
+
+  text = rows.map(row => row.join(",")).join("\n")
+  expect read_diaries(text, example_rules()) == example_diaries()
+}
+
+test "a column that's used can't be there twice" {
+  header = "diary,start,end,activity,place,{each("diary", "start", "End", "activity", " place")}"
+  expect read_diaries(header, example_rules()) fails DiaryError {
+    message: "two columns have the same name, on line 1",
+  }
+}
+
 test "mistakes in the diaries are named" {
   expect refusal(",04:00,05:00,eat,home") == "line 2: the diary has no id"
   expect refusal("a,04:00,05:05,eat,home")
@@ -53,6 +76,11 @@ test "mistakes in the diaries are named" {
   expect refusal("a,04:00,05:00,bus,home")
     == `line 2: "bus" is travel, so its place has to be empty`
   expect refusal("a,04:00").ends_with("cells than the header, on line 2")
+  expect refusal("a,04:00,05:00,eat,home,").ends_with("cells than the header, on line 2")
+  expect read_diaries("", example_rules()) fails DiaryError {
+    message: `there's no column named "diary"`,
+  }
+
   expect read_diaries("diary,start,end,activity\n", example_rules()) fails DiaryError {
     message: `there's no column named "place"`,
   }
