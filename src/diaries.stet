@@ -6,7 +6,8 @@ import ./rules { Rules }
 pub data Diary { id: Text, slots: Day }
 pub data DiaryError { message: Text }
 
-const columns = ["diary", "start", "end", "activity", "place"]
+// Where each column that's used is in a row, and how many cells a row has.
+type Columns { diary: Size, start: Size, end: Size, activity: Size, place: Size, count: Size }
 
 // A diary that's being read. A slot that no row has covered yet is none.
 type Draft = List<Slot?>
@@ -15,16 +16,15 @@ type Draft = List<Slot?>
 pub fn read_diaries(text: Str, rules: Rules) -> List<Diary> fails DiaryError {
   var drafts = Map<Text, Draft>()
   {
-    var reader = csv.named_reader(text, ',')
-    reader.rename_columns(name => name.trim().lower_ascii())
-    for column in columns {
-      if not reader.names.any(name => name == column) {
-        fail DiaryError { message: "there's no column named \"{column}\"" }
-      }
-    }
-
+    // `csv.named_reader` would refuse a repeated name, even among the columns that are ignored.
+    var reader = csv.reader(text, ',')
+    columns = read_header(edit reader)
     while reader.next() {
-      add_row(edit drafts, reader, rules) catch e {
+      if reader.row.size != columns.count {
+        fail csv.ParseError { line: reader.line, kind: :wrong_cell_count }
+      }
+
+      add_row(edit drafts, reader.row, columns, rules) catch e {
         fail DiaryError { message: "line {reader.line}: {e.message}" }
       }
     }
@@ -40,24 +40,40 @@ pub fn read_diaries(text: Str, rules: Rules) -> List<Diary> fails DiaryError {
   diaries
 }
 
-fn cell(row: csv.Reader, column: Str) -> Str {
-  from row
-
-  (row.get(column) else panic("the header has every column")).trim()
+fn read_header(edit reader: csv.Reader) -> Columns {
+  names = if reader.next() { reader.row.map(name => name.trim().lower_ascii()) } else { [] }
+  Columns {
+    diary: find_column(names, "diary", reader.line),
+    start: find_column(names, "start", reader.line),
+    end: find_column(names, "end", reader.line),
+    activity: find_column(names, "activity", reader.line),
+    place: find_column(names, "place", reader.line),
+    count: names.size,
+  }
 }
 
-fn add_row(edit drafts: Map<Text, Draft>, row: csv.Reader, rules: Rules) {
-  id = cell(row, "diary")
+fn find_column(names: [Text], wanted: Str, line: Size) -> Size {
+  if names.count(name => name == wanted) > 1 {
+    fail csv.ParseError { line, kind: :duplicate_column }
+  }
+
+  names.find_where(name => name == wanted)
+    else fail DiaryError { message: "there's no column named \"{wanted}\"" }
+}
+
+fn add_row(edit drafts: Map<Text, Draft>, row: [Text], columns: Columns, rules: Rules) {
+  id = row[columns.diary].trim()
   if id.is_empty() { fail DiaryError { message: "the diary has no id" } }
-  start = rules.clock.read_start(cell(row, "start")) else fail bad_time(cell(row, "start"))
-  end = rules.clock.read_end(cell(row, "end")) else fail bad_time(cell(row, "end"))
+  (start_text, end_text) = (row[columns.start].trim(), row[columns.end].trim())
+  start = rules.clock.read_start(start_text) else fail bad_time(start_text)
+  end = rules.clock.read_end(end_text) else fail bad_time(end_text)
   if start >= end {
     fail DiaryError {
       message: "the end has to be after the start, in a day that starts at {rules.clock.show(0)}",
     }
   }
 
-  slot = read_slot(cell(row, "activity"), cell(row, "place"), rules)
+  slot = read_slot(row[columns.activity].trim(), row[columns.place].trim(), rules)
   edit draft = drafts.get_or_insert_by(id, () => List<Slot?>.filled(slots_per_day, none))
   for time in start..end {
     if draft[time] is not none {
