@@ -156,6 +156,14 @@ test "a mistake in an input exits with 1, and a missing input with 2" with scena
   })
 }
 
+// A spreadsheet often saves "bö" this way, in Windows-1252.
+test "diaries that aren't UTF-8 are a mistake in an input, and the line is named" with scenarios {
+  with_example(() => {
+    write_file("diaries.csv", diaries_csv.bytes.replace("bo,", [u8('b'), 0xf6, ',']))
+    expect run_command(command) == failure(1, "diaries.csv: line 12: it isn't UTF-8 text")
+  })
+}
+
 test "there has to be a complete diary" with scenarios {
   with_example(() => {
     write_file("diaries.csv", "diary,start,end,activity,place\n" + each("", "a,04:00,05:00,,\n"))
