@@ -1,6 +1,6 @@
 // These tests run the real main on a simulated machine.
 import server/scenarios {
-  CommandResult, check_concurrent, main_host, read_file, run_command, write_file,
+  CommandResult, check_concurrent, main_host, read_file, read_file_bytes, run_command, write_file,
 }
 import ./samples { diaries_csv, rules_json }
 
@@ -161,6 +161,26 @@ test "diaries that aren't UTF-8 are a mistake in an input, and the line is named
   with_example(() => {
     write_file("diaries.csv", diaries_csv.bytes.replace("bo,", [u8('b'), 0xf6, ',']))
     expect run_command(command) == failure(1, "diaries.csv: line 12: it isn't UTF-8 text")
+  })
+}
+
+test "whatever is in an input that can be read, it's used or it's a mistake" (
+  at: Size,
+  byte: u8,
+  is_in_rules: Bool,
+) with scenarios {
+  set_time_limit(120s)
+  with_example(() => {
+    name = if is_in_rules { "rules.json" } else { "diaries.csv" }
+    var contents = read_file_bytes(name) else panic("the example has that file")
+    contents[at % contents.size] = byte
+    write_file(name, contents)
+    result = run_command(command)
+    if result.exit_code != 0 {
+      expect result.exit_code == 1 and result.stderr.starts_with("daygaps: ")
+    }
+
+    expect (read_file("out/minutes.csv") is not none) == (result.exit_code == 0)
   })
 }
 
