@@ -13,7 +13,8 @@ type Columns { diary: Size, start: Size, end: Size, activity: Size, place: Size,
 type Draft = List<Slot?>
 
 // Returns the diaries in the order of their first rows.
-pub fn read_diaries(text: Str, rules: Rules) -> List<Diary> fails DiaryError {
+pub fn read_diaries(source: [u8], rules: Rules) -> List<Diary> fails DiaryError {
+  text = source.utf8() else fail not_utf8(source)
   var drafts = Map<Text, Draft>()
   {
     // `csv.named_reader` would refuse a repeated name, even among the columns that are ignored.
@@ -38,6 +39,12 @@ pub fn read_diaries(text: Str, rules: Rules) -> List<Diary> fails DiaryError {
   }
 
   diaries
+}
+
+fn not_utf8(source: [u8]) -> DiaryError {
+  good_lines = source.split('\n').list().find_where(line => line.utf8() is none)
+    else panic("no character has a line break in it, so one line is at fault")
+  DiaryError { message: "line {good_lines + 1}: it isn't UTF-8 text" }
 }
 
 fn read_header(edit reader: csv.Reader) -> Columns {

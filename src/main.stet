@@ -29,8 +29,8 @@ fn load_rules(file: cli.File) -> Rules {
 }
 
 fn load_diaries(file: cli.File, rules: Rules) -> List<Diary> {
-  text = io.read_text(file.path()) catch e { fail Failure.cant_start("{e}") }
-  read_diaries(text, rules) catch e { fail Failure.bad_input("{file.text()}: {e.message}") }
+  source = io.read(file.path()) catch e { fail Failure.cant_start("{e}") }
+  read_diaries(source, rules) catch e { fail Failure.bad_input("{file.text()}: {e.message}") }
 }
 
 fn refuse_to_replace_inputs(options: Options) {
