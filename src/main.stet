@@ -45,6 +45,9 @@ fn refuse_to_replace_inputs(options: Options) {
 
 // An earlier run's reports all go first, so that a run that's cut short can't leave a mix of both.
 fn save_reports(folder: Path, rules: Rules, diaries: [Diary], completions: [Completion]) {
+  // A power loss could undo a removal that wasn't synced, and keep a later save.
+  claim before io.remove(_, durable) { durable }
+
   io.make_folders(folder)
   _lock = io.lock("{folder}/")
   for report in Report.all { io.remove("{folder}/{report.file_name}") }
