@@ -18,10 +18,14 @@ pub spec fn totals_a_day(minutes: DayMinutes) -> Bool {
 
 // Each activity has ten minutes for each slot in which it was recorded, and filling only adds.
 pub spec fn keeps_recorded_minutes(recorded: Day, minutes: DayMinutes) -> Bool {
-  minutes.expected.size == minutes.recorded.size and every activity, own in minutes.recorded {
-    own == 10 * recorded.count(slot => slot.activity() == activity)
-      and minutes.expected[activity].units >= 100 * own
-  }
+  minutes.expected.size == minutes.recorded.size
+    and (every slot in recorded {
+      if slot.activity() is some(activity) { activity < minutes.recorded.size }
+    })
+    and every activity, own in minutes.recorded {
+      own == 10 * recorded.count(slot => slot.activity() == activity)
+        and minutes.expected[activity].units >= 100 * own
+    }
 }
 
 // `expected_slots` has each activity's share of the slots whose activity was filled in.
