@@ -1,0 +1,224 @@
+#!/usr/bin/env python3
+"""Compares the built program, $PROGRAM, with a second model, on small made-up surveys.
+
+The model shares nothing with the program. It learns its own chances, and goes a slot at a time
+where the program goes an episode at a time, so it can check gaps that have too many fillings to
+list. Usage: reference.py [SURVEYS]
+"""
+import csv, itertools, json, os, random, subprocess, sys
+from collections import Counter, defaultdict, namedtuple
+from decimal import Decimal  # A day's weight can be too small for a float.
+
+# A slot is an activity and a place, and either may be "".
+# `minutes[origin][destination]` is the travel that's required.
+Rules = namedtuple("Rules", "start places activities modes minutes")
+longest_journey = 60
+
+
+def allowed(rules):
+    at_places = [(name, place) for name, places in rules.activities.items() for place in places]
+    return at_places + [(mode, "") for mode in rules.modes]
+
+
+def is_known(rules, slot):
+    return all(slot) or slot[0] in rules.modes
+
+
+def clock(rules, time):
+    return "%02d:%02d" % divmod((time + rules.start) % 144 * 10, 60)
+
+
+def make_rules(rng):
+    places = [f"place{n}" for n in range(rng.randint(1, 4))]
+    minutes = {a: {b: rng.randrange(longest_journey) for b in places} for a in places}
+    for a, b in itertools.product(places, repeat=2):
+        if a == b or rng.random() < 0.2:
+            minutes[a][b] = 0
+    for via, a, b in itertools.product(places, repeat=3):  # The program refuses a shortcut.
+        minutes[a][b] = min(minutes[a][b], minutes[a][via] + minutes[via][b])
+    activities = {
+        f"act{n}": rng.sample(places, rng.randint(1, min(2, len(places))))
+        for n in range(rng.randint(1, 3))
+    }
+    modes = [f"mode{n}" for n in range(rng.randint(0, 2))]
+    return Rules(rng.choice([0, 24, rng.randrange(144)]), places, activities, modes, minutes)
+
+
+def make_day(rng, rules, gaps):
+    """The day pays no heed to travel, and now and then has an activity in the wrong place."""
+    anywhere, day = list(itertools.product(rules.activities, rules.places)), []
+    while len(day) < 144:
+        slot = rng.choice(anywhere if rng.random() < 0.04 else allowed(rules))
+        day += [slot] * rng.choice([1, 2, 3, 8, 20, 60])
+    for _ in range(gaps):
+        start = rng.choice([0, 140, rng.randrange(144), rng.randrange(144)])
+        keeps = rng.choice(["", "", "", "activity", "place"])
+        for time in range(start, min(start + rng.choice([1, 2, 4, 12, 30]), 144)):
+            activity, place = day[time]
+            day[time] = (activity if keeps == "activity" else "", place if keeps == "place" else "")
+    return day[:144]
+
+
+class Habits:
+    def __init__(self, rules, days):
+        episodes, self.follows = Counter(), defaultdict(Counter)
+        self.stopped, self.went_on = defaultdict(Counter), defaultdict(Counter)
+        for day in days:
+            if not all(is_known(rules, slot) for slot in day):
+                continue
+            previous, time = None, 0
+            for slot, run in itertools.groupby(day):
+                length, is_first = len(list(run)), time == 0
+                time += length
+                episodes[slot] += 1
+                self.follows[previous][slot] += 1
+                self.went_on[slot[0], is_first].update(range(1, length))
+                if time < 144:
+                    self.stopped[slot[0], is_first][length] += 1
+                previous = slot
+        self.shares = {slot: episodes[slot] + 1 for slot in [*allowed(rules), *episodes]}
+
+    def chance_of_next(self, previous, slot):
+        shares = sum(share for other, share in self.shares.items() if other != previous)
+        imagined = Decimal(self.shares.get(slot, 1)) / shares if shares else Decimal(1)
+        seen = self.follows[previous]
+        return (seen[slot] + imagined) / (sum(seen.values()) + 1)
+
+    def chance_of_stopping(self, activity, is_first, length):
+        stopped, went_on = self.stopped[activity, is_first], self.went_on[activity, is_first]
+        if is_first:
+            prior = self.chance_of_stopping(activity, False, length)
+        else:
+            stops = sum(stopped.values())
+            prior = (stops + Decimal("0.5")) / (stops + sum(went_on.values()) + 1)
+        return (stopped[length] + prior) / (stopped[length] + went_on[length] + 1)
+
+
+# How a filling stands after some slot: its episode, its latest place, the minutes of travel since
+# that place, and whether anything has been filled since the latest wholly recorded place.
+State = namedtuple("State", "slot length is_first place travelled has_filled")
+
+
+def weigh(rules, habits, day, times, only=None):
+    """Returns the heaviest valid filling's weight and the mean minutes, or None if there isn't one.
+
+    With `only`, it weighs just that filling.
+    """
+    # For each state: its fillings' total weight, the heaviest one's, and their weighted minutes.
+    states = {State(None, 0, False, "", 0, False): (Decimal(1), Decimal(1), Counter())}
+    for time in times:
+        recorded, following = day[time], {}
+        choices = [recorded] if is_known(rules, recorded) else [
+            slot for slot in allowed(rules)
+            if recorded[0] in ("", slot[0]) and recorded[1] in ("", slot[1])
+        ]
+        for state, (total, heaviest, minutes) in states.items():
+            has_filled = state.has_filled or not is_known(rules, recorded)
+            stop = Decimal(1)
+            if state.slot:
+                stop = habits.chance_of_stopping(state.slot[0], state.is_first, state.length)
+            for slot in choices:
+                activity, place = slot
+                required = rules.minutes[state.place][place] if state.place and place else 0
+                if (has_filled and state.travelled < required) or (only and only[time] != slot):
+                    continue
+                if slot == state.slot:
+                    chance, length, is_first = 1 - stop, state.length + 1, state.is_first
+                else:
+                    chance = stop * habits.chance_of_next(state.slot, slot)
+                    length, is_first = 1, time == 0
+                travelled = 0 if place else min(state.travelled + 10, longest_journey)
+                after = State(
+                    slot, length, is_first, place or state.place, travelled,
+                    has_filled and not all(recorded),
+                )
+                so_far, best, sums = following.get(after, (0, 0, Counter()))
+                sums.update({name: weighted * chance for name, weighted in minutes.items()})
+                sums[activity] += 10 * total * chance
+                following[after] = (so_far + total * chance, max(best, heaviest * chance), sums)
+        states = following
+    if not states:
+        return None
+    totals, heaviest, minutes = zip(*states.values())
+    whole = sum(totals)
+    return max(heaviest), {name: each / whole for name, each in sum(minutes, Counter()).items()}
+
+
+def unexplained_times(rules, habits, day):
+    """The times between two wholly recorded places, or ends of the day, that nothing connects."""
+    ends = sorted({0, 143} | {time for time in range(144) if all(day[time])})
+    stretches = [range(first, last + 1) for first, last in zip(ends, ends[1:])]
+    return {
+        time for times in stretches if weigh(rules, habits, day, times) is None
+        for time in times if not all(day[time])
+    }
+
+
+def run_program(rng, rules, days):
+    """Returns each diary's expected minutes, its likeliest day and the times sent for review."""
+    with open("small.json", "w") as file:
+        json.dump({
+            "day_starts": clock(rules, 0), "places": rules.places, "activities": rules.activities,
+            "travel_activities": rules.modes, "travel_minutes": rules.minutes,
+        }, file)
+    rows = [
+        f"{id},{clock(rules, time)},{clock(rules, time + 1)},{activity},{place}\n"
+        for id, day in days.items() for time, (activity, place) in enumerate(day)
+    ]
+    rng.shuffle(rows)
+    with open("small.csv", "w") as file:
+        file.writelines(["diary,start,end,activity,place\n"] + rows)
+    command = [os.environ["PROGRAM"], "small.json", "small.csv", "small"]
+    result = subprocess.run(command, capture_output=True)
+    assert result.returncode == 0, result
+
+    def read(name):
+        with open(f"small/{name}", newline="") as file:
+            return list(csv.DictReader(file))
+
+    time_at = {clock(rules, time): time for time in range(144)}
+    times_of = lambda row: range(time_at[row["start"]], time_at[row["end"]] or 144)
+    minutes, likeliest, reviewed = defaultdict(Counter), defaultdict(list), defaultdict(list)
+    for row in read("minutes.csv"):
+        minutes[row["diary"]][row["activity"]] += Decimal(row["expected_minutes"])
+    for row in read("likeliest.csv"):
+        likeliest[row["diary"]] += [(row["activity"], row["place"])] * len(times_of(row))
+    for row in read("review.csv"):
+        reviewed[row["diary"]] += times_of(row)
+    return minutes, likeliest, reviewed
+
+
+def check_day(rules, habits, day, minutes, likeliest, reviewed):
+    unexplained = unexplained_times(rules, habits, day)
+    assert reviewed == sorted(time for time in unexplained if not is_known(rules, day[time]))
+    expected = Counter()
+    for time in unexplained:
+        assert likeliest[time] == day[time]
+        expected[day[time][0]] += 10
+    for is_unexplained, times in itertools.groupby(range(144), lambda time: time in unexplained):
+        if not is_unexplained:
+            times = list(times)
+            heaviest, means = weigh(rules, habits, day, times)
+            weight, _ = weigh(rules, habits, day, times, only=likeliest)
+            assert abs(weight / heaviest - 1) < 1e-9
+            expected.update(means)
+    assert sum(minutes.values()) == 1440
+    for activity in {*minutes, *expected}:
+        assert abs(minutes[activity] - expected[activity]) < 0.01, (activity, minutes, expected)
+
+
+for seed in range(int(sys.argv[1]) if len(sys.argv) > 1 else 30):
+    rng = random.Random(seed)
+    rules, complete = make_rules(rng), rng.randint(1, 4)
+    days = {
+        f"d{n}": make_day(rng, rules, gaps=0 if n < complete else rng.randint(1, 5))
+        for n in range(8)
+    }
+    habits = Habits(rules, days.values())
+    minutes, likeliest, reviewed = run_program(rng, rules, days)
+    for id, day in days.items():
+        try:
+            check_day(rules, habits, day, minutes[id], likeliest[id], reviewed[id])
+        except Exception:
+            print(f"The program and the model differ on diary {id} of survey {seed}")
+            raise
