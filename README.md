@@ -14,8 +14,12 @@ That prints:
     Gaps: 5, of which 1 for review
 
 It exits with 1 for a mistake in an input, 2 for a wrong command line or a file that can't be read,
-and 3 if the results can't be saved. On four cores, 16,000 diaries with 12,600 gaps take about 3
-seconds with 50 activities, and 35 with 270.
+and 3 if the results can't be saved. If just the summary can't be printed, it exits with 101, or 141
+for a closed pipe.
+
+On four cores, 16,000 diaries with 12,600 gaps and 8 places take about 3 seconds with 50 activities,
+and 35 with 270. More places cost far more: 200 gaps of two hours, with 12 ways to travel, take
+about 1 second with 25 places, and 14 with 100.
 
 ## What you supply
 
@@ -81,6 +85,8 @@ place before a gap to the one after it. [src/validity.stet](src/validity.stet) s
   journey.
 - The fillings are weighed as the paths through a graph, and every one of those paths is a valid
   filling. Where a review divides the day, no part that's weighed stops partway through a journey.
+- Each removal of an earlier run's report is synced to the disk. That a folder never mixes two runs
+  is only tested.
 
 The proofs stop at the graph's paths, and don't cover their weights or the sums over them. They also
 don't rule out a run that stops at an internal error, before anything is written.
@@ -99,7 +105,8 @@ things of the likeliest filling:
   that the likeliest is the heaviest. Those are compared with a list of every filling, for small
   gaps and for whole days with and without reviews. The rules tried are the example's, ones with
   journeys of up to 20 hours that differ each way, and generated ones.
-- The learned chances, which are compared with ones worked out by hand.
+  Gaps of several hours are compared with a second model, in [test/reference.py](test/reference.py).
+- The learned chances, which are compared with ones worked out by hand, and have to add up to one.
 - The reason and the places that are given for a review, and the warning about recorded slots.
 - Reading and writing the files, in part on a made-up survey of 4,000 diaries whose hidden slots are
   known. Saving is also tried with simulated kills, power losses and disk failures.
