@@ -2,22 +2,7 @@
 
 ## Open questions about the spec
 
-- **Can a length or a succession that no complete diary has still fill a gap?** The spec says
-  "plausible" and "valid" without defining them. Here only the analyst's rules make a filling
-  invalid. What was never seen is unlikely, and not impossible, so a small survey doesn't flood the
-  review list.
-- **What if a recorded slot itself breaks the rules?** It's kept, since recorded slots are never
-  changed, and the gaps elsewhere in that diary are still filled.
-- **How does a day with an unexplained gap total twenty-four hours?** Its blank minutes are listed
-  beside its activities, and given to none of them.
-- **Should one impossible move keep the rest of a half-recorded day blank?** Here a slot with an
-  activity but no place is part of a gap, even if that activity has only one place. So in a diary
-  without places, 20 blank minutes between sleep and work send the whole day for review, along with
-  a blank hour in the middle of work that could be filled. Such a diary teaches nothing either. The
-  alternative is to treat a place that the rules leave no doubt about as recorded.
-- **Should a report keep its permissions when it's replaced?** Here each run makes new files, so a
-  report that was made private is as readable as any new file after the next run. A private folder
-  stays private. The alternative is to carry the old permissions over.
+None.
 
 ## Rules that must always hold
 
@@ -28,12 +13,29 @@
 5. A gap is sent for review exactly when it has no valid filling, and then it's left blank.
 6. The expected minutes count every valid filling by its weight, and no valid filling outweighs the
    likeliest one.
+7. Leaving out a certain place changes no minutes and no review, unless that slot is beside a move
+   with too little travel.
+8. Wherever a place is filled in, certain or not, the moves to it and from it have the required
+   travel, or have a gap that's sent for review.
+9. Replacing a report never lets more people read it.
 
 ## Other rules
 
+- Only the analyst's rules make a filling invalid. A length or a succession that no complete diary
+  has is unlikely, and not impossible.
+- A recorded slot that breaks the rules is kept, and the gaps elsewhere in its diary are filled.
+- The blank minutes of an unexplained gap have their own row, and are given to no activity.
+- A slot with an activity and no place has a *certain* place if the rules give that activity just
+  one. It's treated as wholly recorded, here and in the rules below, except that its source in
+  likeliest.csv is `place_filled`.
+- A certain place is withheld from a slot if the first other slot before or after it, past any
+  recorded travel, has a place, recorded or certain, and the travel in between is too little. That
+  one slot stays a gap, and goes for review. Its certain place still counts when its neighbors are
+  judged.
+- Any other half-recorded slot is part of a gap, so its diary isn't complete, and isn't learned
+  from. That includes a slot with just a place, even if only one activity can happen there.
 - Gaps with only recorded travel between them share one journey. They're filled together, or all
   sent for review. A gap is never partly filled.
-- A half-recorded slot is part of a gap, so its diary isn't complete, and isn't learned from.
 - A complete diary is learned from even if it breaks the rules. A warning counts the diaries whose
   wholly recorded slots break them, and names the first. An activity in the wrong place that only
   diaries with gaps have is weighed like an allowed one that nobody did.
@@ -53,4 +55,7 @@
 - Among equally likely fillings, every run on the same input picks the same one.
 - A run replaces the three files in its folder, unless one of them is an input. If it's cut short,
   some may be missing, but the folder never mixes two runs.
+- A report that replaces an earlier one keeps that one's permissions, and at no moment can more
+  people read its contents. One with no earlier one, even if that went missing when a run was cut
+  short, has the permissions of any new file.
 - Ids and names are written as they were read, with no marks to stop a spreadsheet's formulas.
