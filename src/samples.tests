@@ -35,8 +35,10 @@ table slot_of(letter: u8) -> Slot {
   'b'  => :known(:travel(bus))
   'z'  => :known(:at(sleep, office))  // The rules don't allow this.
   'E'  => :only_activity(eat)
+  'S'  => :only_activity(sleep)
   'W'  => :only_activity(work)
   'H'  => :only_place(home)
+  'P'  => :only_place(shop)
   '.'  => :blank
   else => panic("no slot has that letter")
 }
