@@ -3,6 +3,7 @@ import cli
 import io
 import parallel
 import system
+import ./certainty { with_certain_places }
 import ./completion { Completion, complete }
 import ./day { is_complete }
 import ./diaries { Diary, read_diaries }
@@ -74,8 +75,11 @@ fn warn_of_broken_rules(rules: Rules, diaries: [Diary]) {
 
 fn run(options: Options) {
   rules = load_rules(options.rules)
-  diaries = load_diaries(options.diaries, rules)
+  recorded = load_diaries(options.diaries, rules)
   refuse_to_replace_inputs(options) catch io.Error(e) { fail Failure.cant_start("{e}") }
+
+  // From here on a certain place counts as recorded. Only the reports tell the two apart.
+  diaries = recorded.map(diary => Diary { ..diary, slots: with_certain_places(rules, diary.slots) })
   complete_diaries = diaries.count(diary => is_complete(diary.slots))
   if complete_diaries == 0 {
     fail Failure.bad_input("{options.diaries.text()}: there's no complete diary to learn from")
@@ -84,7 +88,7 @@ fn run(options: Options) {
   warn_of_broken_rules(rules, diaries)
   model = Model.learn(rules, diaries)
   completions = parallel.map(diaries, diary => complete(model, diary.slots))
-  save_reports(options.out.path(), rules, diaries, completions) catch e {
+  save_reports(options.out.path(), rules, recorded, completions) catch e {
     fail Failure.cant_save("{e}")
   }
 

@@ -59,6 +59,22 @@ def make_day(rng, rules, gaps):
     return day[:144]
 
 
+def with_certain_places(rules, day):
+    """Gives an activity its only place, unless a move to it or from it would be too quick."""
+    def place_of(activity, place):
+        places = rules.activities.get(activity, [])
+        return place or (places[0] if len(places) == 1 else "")
+
+    places = [place_of(*slot) for slot in day]
+    stops = [time for time, (activity, _) in enumerate(day) if activity not in rules.modes]
+    rushed = set()
+    for start, end in zip(stops, stops[1:]):
+        if places[start] and places[end]:
+            if 10 * len(day[start + 1:end]) < rules.minutes[places[start]][places[end]]:
+                rushed |= {start, end}
+    return [slot if time in rushed else (slot[0], places[time]) for time, slot in enumerate(day)]
+
+
 class Habits:
     def __init__(self, rules, days):
         episodes, self.follows = Counter(), defaultdict(Counter)
@@ -214,9 +230,11 @@ for seed in range(int(sys.argv[1]) if len(sys.argv) > 1 else 30):
         f"d{n}": make_day(rng, rules, gaps=0 if n < complete else rng.randint(1, 5))
         for n in range(8)
     }
-    habits = Habits(rules, days.values())
+    days["placeless"] = [(activity, "") for activity, _ in make_day(rng, rules, rng.randint(0, 1))]
+    given = {id: with_certain_places(rules, day) for id, day in days.items()}
+    habits = Habits(rules, given.values())
     minutes, likeliest, reviewed = run_program(rng, rules, days)
-    for id, day in days.items():
+    for id, day in given.items():
         try:
             check_day(rules, habits, day, minutes[id], likeliest[id], reviewed[id])
         except Exception:
