@@ -1,5 +1,7 @@
 // daygaps RULES DIARIES OUT
 import cli
+import file_changes
+import file_details
 import io
 import parallel
 import system
@@ -35,28 +37,58 @@ fn load_diaries(file: cli.File, rules: Rules) -> List<Diary> {
 }
 
 fn refuse_to_replace_inputs(options: Options) {
-  for report in Report.all {
+  for name in Report.all.flat_map(report => ["{report.file_name}", report.draft_name()]) {
     for input in [options.rules, options.diaries] {
-      if io.is_same_file(input.path(), "{options.out.path()}/{report.file_name}") {
+      if io.is_same_file(input.path(), "{options.out.path()}/{name}") {
         fail Failure.cant_start("{input.text()} would be replaced by the output")
       }
     }
   }
 }
 
-// An earlier run's reports all go first, so that a run that's cut short can't leave a mix of both.
+// Creates an empty draft, with the permissions of the earlier report if there is one.
+fn start_draft(folder: Path, report: Report) -> io.File {
+  draft: Path = "{folder}/{report.draft_name()}"
+  if io.stat("{folder}/{report.file_name}")?.kind != :file {
+    return io.create_new(draft, replacing: none)
+  }
+
+  earlier = file_details.resolve_inside_text(folder, report.file_name, :follow)
+  if not earlier.has('/') { return io.create_new(draft, replacing: "{folder}/{earlier}") }
+
+  // It's a link into another folder, which may keep out people whom the file itself lets in.
+  io.Folder.open_to_edit(folder).create_new(report.draft_name(), replacing: none, mode: 0o600)
+}
+
+fn remove_drafts(folder: Path) {
+  for report in Report.all { io.remove("{folder}/{report.draft_name()}") }
+}
+
+// An earlier run's reports all go before anything is written, so that a run that's cut short can't
+// leave a mix of both. The drafts have taken their permissions by then.
 fn save_reports(folder: Path, rules: Rules, diaries: [Diary], completions: [Completion]) {
   // A power loss could undo a removal that wasn't synced, and keep a later save.
   claim before io.remove(_, durable) { durable }
 
   io.make_folders(folder)
   _lock = io.lock("{folder}/")
-  for report in Report.all { io.remove("{folder}/{report.file_name}") }
-  for report in Report.all {
-    io.save_with("{folder}/{report.file_name}", add => {
-      add(report.header)
-      for position, diary in diaries { add(report.rows(rules, diary, completions[position])) }
-    })
+  remove_drafts(folder)  // A run that was killed may have left some.
+  {
+    drafts = Report.all.map(report => (report, start_draft(folder, report)))
+    for report in Report.all { io.remove("{folder}/{report.file_name}") }
+    for (report, draft) in take drafts {
+      file_changes.write_from(draft, 0, (edit out) => {
+        out.add(report.header)
+        for position, diary in diaries { out.add(report.rows(rules, diary, completions[position])) }
+      })
+
+      draft.sync()  // The rename wouldn't sync a draft whose permissions keep this user out.
+      draft.close()
+      io.rename("{folder}/{report.draft_name()}", "{folder}/{report.file_name}")
+    }
+  } catch e {
+    remove_drafts(folder) catch _ {}  // The first failure is the one to report.
+    fail e
   }
 }
 

@@ -363,6 +363,11 @@ test "the output never replaces an input" with scenarios {
     expect run_command("minutes.csv diaries.csv .")
       == failure(2, "minutes.csv would be replaced by the output")
     expect read_file("minutes.csv")?.bytes == rules_json
+
+    write_file(".review.csv.draft", diaries_csv)
+    expect run_command("rules.json .review.csv.draft .")
+      == failure(2, ".review.csv.draft would be replaced by the output")
+    expect read_file(".review.csv.draft") == diaries_csv
   })
 }
 
@@ -373,6 +378,7 @@ test "a full disk exits with 3, and leaves no report of an earlier run" with sce
     main_host().edit_disk(disk => disk.free_bytes = 0)
     expect run_command(command).exit_code == 3
     expect Report.all.all(report => read_file("out/{report.file_name}") is none)
+    expect listing() == []
   })
 }
 
@@ -397,6 +403,63 @@ test "a kill, a power loss or a failing disk never mixes two runs' reports" with
     found = reports_in("out")
     expect is_part_of(found, earlier) or is_part_of(found, later)
     if result.exit_code == 0 { expect found == later }
+  })
+}
+
+fn set_mode(name: Str, mode: Int) {
+  main_host().run_function(() => file_details.chmod("out/{name}", mode) catch e { panic("{e}") })
+}
+
+// The name, mode and size of everything in the reports' folder, hidden or not.
+fn listing() -> List<(Text, Int, Int)> {
+  main_host().run_function(() => {
+    io.list_names("out").map(name => {
+      found = file_details.metadata("out/{name}", follow: false) else panic("it was just listed")
+      (name, found.mode, found.size)
+    }) catch e {
+      panic("{e}")
+    }
+  })
+}
+
+fn modes() -> Text {
+  listing().map(((name, mode, _)) => "{name} {mode.to_radix(8, 3)}").join(", ")
+}
+
+test "a report keeps the permissions of the one it replaces, and a new one has the usual"
+    with scenarios {
+  with_example(() => {
+    _ = run_command(command)
+    expect modes() == "likeliest.csv 644, minutes.csv 644, review.csv 644"
+
+    mode = each(0o600, 0o666, 0o400, 0o200, 0o000)
+    set_mode("likeliest.csv", mode)
+    set_mode("minutes.csv", 0o640)
+    scenarios.remove_file("out/review.csv")
+    write_file("diaries.csv", diaries_csv.replace("eli", "flo"))
+    expect run_command(command).exit_code == 0
+    expect modes() == "likeliest.csv {mode.to_radix(8, 3)}, minutes.csv 640, review.csv 644"
+    expect reports_in("out").all(report => report?.contains("flo") == true)
+  })
+}
+
+test "wherever a run is cut short, nothing that it wrote is open to more people" with scenarios {
+  set_time_limit(120s)
+  with_example(() => {
+    _ = run_command(command)
+    for report in Report.all { set_mode(report.file_name, 0o600) }
+
+    // Otherwise a power loss could undo the test's own changes.
+    main_host().run_function(() => io.sync_tree("out") catch e { panic("{e}") })
+
+    _ = simulate(() => run_command(command))
+    expect listing().filter(((_, mode, _)) => mode != 0o600) == []
+
+    // The next run clears up. Only a report that went missing has lost its permissions.
+    names = ["likeliest.csv", "minutes.csv", "review.csv"]
+    expected = names.map(name => "{name} {if read_file("out/{name}") is none { 644 } else { 600 }}")
+    expect run_command(command).exit_code == 0
+    expect modes() == expected.join(", ")
   })
 }
 

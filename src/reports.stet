@@ -11,6 +11,9 @@ pub table Report | file_name: Str  | header: Str {
   review         | "review.csv"    | "diary,start,end,minutes,from,to,reason\n"
 }
 
+// The report is written under this name, and then renamed.
+pub fn Report.draft_name(self) -> Text { ".{@file_name}.draft" }
+
 // Returns the report's rows for one diary.
 pub fn Report.rows(self, rules: Rules, diary: Diary, completion: Completion) -> Text {
   var out = csv.Writer.for_programs(',', line_ending: :lf)
