@@ -63,7 +63,7 @@ pub spec fn Journeys.follows(self, before: Owed, doing: Doing, after: Owed) -> B
   }
 }
 
-spec fn Journeys.required(self, from: Int, to: Int) -> Int {
+pub spec fn Journeys.required(self, from: Int, to: Int) -> Int {
   if 0 <= from < @slots.size and 0 <= to < @slots.size { @slots[from][to] } else { 0 }
 }
 
