@@ -1,6 +1,9 @@
 // Takes a slot's place as given where the rules leave no doubt about it.
-import ./day { Day, PlaceId, Slot }
+import ./day { Day, PlaceId, Slot, Span, slots_per_day }
+import ./gaps { is_between_anchors }
 import ./rules { Rules }
+import ./soundness { fills_allowed_places, fills_required_travel, keeps_what_was_recorded }
+import ./travel
 
 part proofs/certainty
 

@@ -26,3 +26,94 @@ pub proof fn leaving_out_changes_nothing(
     is_short_move(rules, partial, earlier, later) == is_short_move(rules, full, earlier, later)
   }
 }
+
+// `complete` takes the given day for the recorded one. What it ensures of that day also holds of
+// what the person really recorded.
+pub proof fn certain_places_do_no_harm(rules: Rules, recorded: Day, given: Day, filled: Day) {
+  require has_certain_places(rules, recorded, given)
+  require keeps_what_was_recorded(given, filled)
+  require fills_allowed_places(rules, given, filled)
+  require fills_required_travel(rules, given, filled)
+  claim keeps_what_was_recorded(recorded, filled)
+  claim fills_allowed_places(rules, recorded, filled)
+  claim every earlier in 0..filled.size, later in 0..filled.size {
+    not is_filled_too_soon(rules, recorded, filled, earlier, later)
+  } by {
+    no_move_is_filled_too_soon(rules, recorded, given, filled, earlier, later)
+  }
+}
+
+// The filled day goes straight from one place to another with too little travel, and some part of
+// that move wasn't recorded. Any move that this leaves out has a slot that's left for review.
+spec fn is_filled_too_soon(
+  rules: Rules,
+  recorded: Day,
+  filled: Day,
+  earlier: Int,
+  later: Int,
+) -> Bool {
+  0 <= earlier < later < filled.size
+    and filled[earlier] is :known(:at(_, from))
+    and filled[later] is :known(:at(_, to))
+    and (every between in earlier + 1..later { filled[between] is :known(:travel(_)) })
+    and later - earlier - 1 < rules.journeys.required(from, to)
+    and any time in earlier..later + 1 { filled[time] != recorded[time] }
+}
+
+proof fn no_move_is_filled_too_soon(
+  rules: Rules,
+  recorded: Day,
+  given: Day,
+  filled: Day,
+  earlier: Int,
+  later: Int,
+) {
+  require has_certain_places(rules, recorded, given)
+  require keeps_what_was_recorded(given, filled)
+  require fills_required_travel(rules, given, filled)
+  claim not is_filled_too_soon(rules, recorded, filled, earlier, later)
+
+  if not is_filled_too_soon(rules, recorded, filled, earlier, later) { return }
+  if every time in earlier..later + 1 { filled[time] == given[time] } {
+    // Only certain places were filled in, and a short move would have stopped that.
+    prove is_short_move(rules, recorded, earlier, later)
+    prove ends_short_move(rules, recorded, earlier) and ends_short_move(rules, recorded, later)
+  } else {
+    span = Span { start: anchor_before(given, earlier), end: anchor_after(given, later) + 1 }
+    prove is_between_anchors(given, span)
+    slots = filled[span.start..span.end]
+    prove rules.journeys.has_required_travel(slots)
+    proof travel.move_has_its_travel(
+      rules.journeys,
+      slots,
+      earlier - span.start,
+      later - span.start,
+    )
+  }
+}
+
+// The latest anchor up to this time, or else the day's first slot.
+spec fn anchor_before(day: Day, time: Int) -> Int {
+  decreases time
+  claim if 0 <= time < day.size {
+    0 <= result <= time
+      and (result == 0 or day[result] is :known(:at(_, _)))
+      and every between in result + 1..time + 1 { day[between] is not :known(:at(_, _)) }
+  }
+
+  if time <= 0 or day.get(time) is some(:known(:at(_, _))) { return time }
+  anchor_before(day, time - 1)
+}
+
+// The first anchor from this time on, or else the day's last slot.
+spec fn anchor_after(day: Day, time: Int) -> Int {
+  decreases day.size - time
+  claim if 0 <= time < day.size {
+    time <= result < day.size
+      and (result == day.size - 1 or day[result] is :known(:at(_, _)))
+      and every between in time..result { day[between] is not :known(:at(_, _)) }
+  }
+
+  if time >= day.size - 1 or day.get(time) is some(:known(:at(_, _))) { return time }
+  anchor_after(day, time + 1)
+}

@@ -43,3 +43,11 @@ pub proof fn travel_pays_off(journeys: Journeys, slots: [Slot], start: Int, end:
   claim journeys.owed_at(slots, end, to)
     == max(journeys.owed_at(slots, start, to) - (end - start), 0)
 }
+
+// Two places are at least as many slots apart as their journey takes.
+pub proof fn move_has_its_travel(journeys: Journeys, slots: [Slot], earlier: Int, later: Int) {
+  require 0 <= earlier < later < slots.size and journeys.has_required_travel(slots)
+  claim if slots[earlier] is :known(:at(_, from)) and slots[later] is :known(:at(_, to)) {
+    journeys.required(from, to) <= later - earlier - 1
+  }
+}
