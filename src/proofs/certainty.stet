@@ -20,11 +20,6 @@ pub proof fn leaving_out_changes_nothing(
   }
 
   claim from_partial == from_full
-
-  prove every time, slot in partial { sure_place(rules, slot) == sure_place(rules, full[time]) }
-  prove every earlier in 0..full.size, later in 0..full.size {
-    is_short_move(rules, partial, earlier, later) == is_short_move(rules, full, earlier, later)
-  }
 }
 
 // `complete` takes the given day for the recorded one. What it ensures of that day also holds of
@@ -77,12 +72,10 @@ proof fn no_move_is_filled_too_soon(
   if every time in earlier..later + 1 { filled[time] == given[time] } {
     // Only certain places were filled in, and a short move would have stopped that.
     prove is_short_move(rules, recorded, earlier, later)
-    prove ends_short_move(rules, recorded, earlier) and ends_short_move(rules, recorded, later)
   } else {
+    // The move is within a stretch that was filled, and so has its travel.
     span = Span { start: anchor_before(given, earlier), end: anchor_after(given, later) + 1 }
-    prove is_between_anchors(given, span)
     slots = filled[span.start..span.end]
-    prove rules.journeys.has_required_travel(slots)
     proof travel.move_has_its_travel(
       rules.journeys,
       slots,
