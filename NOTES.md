@@ -58,4 +58,8 @@ None.
 - A report that replaces an earlier one keeps that one's permissions, and at no moment can more
   people read its contents. One with no earlier one, even if that went missing when a run was cut
   short, has the permissions of any new file.
+- A report that replaces a link takes the permissions of the file that it led to. If that's in a
+  subfolder, which may have kept people out, the report is private (600).
+- A report is written as a hidden draft, such as .minutes.csv.draft. A run removes any files with
+  the drafts' names, unless one of them is an input.
 - Ids and names are written as they were read, with no marks to stop a spreadsheet's formulas.

@@ -49,6 +49,12 @@ order. Other columns are ignored. These rows are from [example/diaries.csv](exam
 A slot is blank if it has no row, or neither an activity nor a place. If it has just one of them,
 that's kept and the other is filled. Travel needs no place. At least one diary has to be complete.
 
+You can leave out a *certain* place, which is the only one that the rules give the slot's activity.
+The slot is treated as if its place were recorded, so it's no gap, and its diary can be complete.
+Its source in likeliest.csv is still `place_filled`. The exception is a slot that's next to another
+place, recorded or certain, with too little recorded travel in between, or none. That one ten-minute
+slot gets no place, and is sent for review.
+
 ## What you get
 
 | File | Its rows |
@@ -59,6 +65,13 @@ that's kept and the other is filled. Travel needs no place. At least one diary h
 
 Use the expected minutes for averages. The likeliest filling is one of very many, and leaves out
 short and rare activities more often than people do.
+
+**The reports show where people are all day, so keep them in a private folder** (`mkdir -m 700`). A
+report that replaces an earlier one keeps that one's permissions. But a report with no earlier one
+is as readable as any new file, and a run that's cut short, as by a kill or a full disk, may leave
+reports missing. The next run then doesn't know that they were private. A killed run may also leave
+hidden drafts, such as .minutes.csv.draft, which have the reports' permissions until the next run
+removes them.
 
 ## How fillings are weighed
 
@@ -77,10 +90,15 @@ hundredth of a minute so that the day adds up.
 A filling is *valid* if it keeps what was recorded, puts each filled activity in a place where it
 can happen, and has the required travel between any two places on the way from the wholly recorded
 place before a gap to the one after it. [src/validity.stet](src/validity.stet) says that exactly.
+Here, a certain place that's taken as given counts as recorded.
 
 **Proved,** for any rules and diaries once they've been read:
 - A day's expected minutes and the minutes left blank total exactly twenty-four hours, and no
   activity gets fewer minutes than were recorded for it.
+- A slot is given its certain place exactly when the exception above doesn't apply, and no other
+  slot changes. That alters nothing that the person wrote, and makes no move with too little travel.
+- Outside that exception, leaving out certain places gives the very same day to learn from and fill.
+  That the command then writes the same minutes and reviews is only tested.
 - A gap is sent for review only if it has no valid filling, together with any gaps that share its
   journey.
 - The fillings are weighed as the paths through a graph, and every one of those paths is a valid
@@ -97,6 +115,8 @@ things of the likeliest filling:
 - Each filled activity is in a place where it can happen.
 - Wherever something was filled, there's the required travel from the wholly recorded place before
   it to the one after it, and between any two places on the way.
+- No move from one place straight to the next has too little travel if any of it was filled in, even
+  by a certain place, unless one of its slots is sent for review.
 - A gap that's sent for review is left as it was, and every other gap is filled. So a gap with no
   valid filling can't escape review.
 
@@ -108,5 +128,7 @@ things of the likeliest filling:
   Gaps of several hours are compared with a second model, in [test/reference.py](test/reference.py).
 - The learned chances, which are compared with ones worked out by hand, and have to add up to one.
 - The reason and the places that are given for a review, and the warning about recorded slots.
+- That replacing a report never lets more people read it, even if the run is cut short at any of its
+  file operations.
 - Reading and writing the files, in part on a made-up survey of 4,000 diaries whose hidden slots are
   known. Saving is also tried with simulated kills, power losses and disk failures.
