@@ -52,8 +52,8 @@ that's kept and the other is filled. Travel needs no place. At least one diary h
 You can leave out a *certain* place, which is the only one that the rules give the slot's activity.
 The slot is treated as if its place were recorded, so it's no gap, and its diary can be complete.
 Its source in likeliest.csv is still `place_filled`. The exception is a slot that's next to another
-place, recorded or certain, with too little recorded travel in between, or none. That one ten-minute
-slot gets no place, and is sent for review.
+place, recorded or certain, past any recorded travel, when that travel is less than the move
+requires. That one ten-minute slot gets no place, and is sent for review.
 
 ## What you get
 
