@@ -18,6 +18,9 @@ None.
 8. Wherever a place is filled in, certain or not, the moves to it and from it have the required
    travel, or have a gap that's sent for review.
 9. Replacing a report never lets more people read it.
+10. The mean minutes of the survey, and of each group, total exactly 1440.00, and each is less than
+    0.01 from the true weighted mean of minutes.csv.
+11. No option changes which fillings are valid, or which gaps go for review.
 
 ## Other rules
 
@@ -42,6 +45,12 @@ None.
 - An episode just after an unexplained gap is weighed as if it began there, though not as the day's
   first. One just before it is only known to last at least that long. Recorded travel that shares
   the gap's journey isn't weighed with either.
+- An episode belongs to the period where it begins, or is first seen after a reviewed gap, however
+  long it lasts. A succession belongs to its later episode's period. The day's first episode is in
+  no period.
+- A period's chances lean on the whole day's, and a group's on the same chances without `--by`, even
+  with one period or one group. Periods and groups that saw nothing keep those wider chances.
+- Survey weights affect only means.csv, so a diary that weighs 0 is still learned from.
 - A review's places are the wholly recorded ones on each side. At an end of the day, it's the place
   in the day's first or last slot, if that has one.
 - A diary with nothing recorded is filled like any other.
@@ -50,10 +59,18 @@ None.
 - A day may start or end in the middle of a journey, and needn't end where it began.
 - Rows that overlap, a row that crosses the start of the day, travel with a place, and a name that
   isn't in the rules are mistakes, and nothing is written. Names are case-sensitive.
-- The five columns' headings may be in any case, and each has to be there once. A row of empty cells
+- The headings of the five columns, and of those that `--by` and `--weight` name, may be in any
+  case, and each has to be there once. Both options may name the same column. A row of empty cells
   is a mistake, since it has no id.
+- Each diary needs its group and its weight in some row, even a row with no activity or place, and
+  its rows have to agree. Groups' names are case-sensitive, and weights are compared as numbers.
+- A weight has digits on both sides of any point, so `.5` and `2.` are mistakes, as are signs and
+  exponents. It may have any number of decimal places, and all of them count.
+- It's a mistake if the weights of the survey, or of a group, are all zero.
+- In means.csv, the means that are rounded up are those that rounding down would cost the most, and
+  the earlier row wins a tie.
 - Among equally likely fillings, every run on the same input picks the same one.
-- A run replaces the three files in its folder, unless one of them is an input. If it's cut short,
+- A run replaces the four files in its folder, unless one of them is an input. If it's cut short,
   some may be missing, but the folder never mixes two runs.
 - A report that replaces an earlier one keeps that one's permissions, and at no moment can more
   people read its contents. One with no earlier one, even if that went missing when a run was cut
