@@ -1,4 +1,5 @@
 // daygaps RULES DIARIES OUT
+import big { Integer }
 import cli
 import file_changes
 import file_details
@@ -10,15 +11,16 @@ import ./completion { Completion, complete }
 import ./day { is_complete }
 import ./diaries { Diary, read_diaries }
 import ./gaps { count_gaps }
+import ./means { Member, weighted_means }
 import ./model { Model }
-import ./reports { Report }
+import ./reports { GroupMeans, Report, Results }
 import ./rules { Rules }
 
 // Weighs every way to fill the gaps in time use diaries.
 data Options {
   rules: cli.File,  // JSON: where each activity can happen, and which changes of place need travel
   diaries: cli.File,  // CSV, with the columns diary, start, end, activity and place
-  out: cli.File,  // the folder for minutes.csv, likeliest.csv and review.csv
+  out: cli.File,  // the folder for minutes.csv, likeliest.csv, review.csv and means.csv
 }
 
 Options is cli.Cli { rules as "RULES", diaries as "DIARIES", out as "OUT" }
@@ -66,7 +68,7 @@ fn remove_drafts(folder: Path) {
 
 // An earlier run's reports all go before anything is written, so that a run that's cut short can't
 // leave a mix of both. The drafts have taken their permissions by then.
-fn save_reports(folder: Path, rules: Rules, diaries: [Diary], completions: [Completion]) {
+fn save_reports(folder: Path, rules: Rules, results: Results) {
   // A power loss could undo a removal that wasn't synced, and keep a later save.
   claim before io.remove(_, durable) { durable }
 
@@ -77,11 +79,11 @@ fn save_reports(folder: Path, rules: Rules, diaries: [Diary], completions: [Comp
     drafts = Report.all.map(report => (report, start_draft(folder, report)))
     for report in Report.all { io.remove("{folder}/{report.file_name}") }
     for (report, draft) in take drafts {
-      file_changes.write_from(draft, 0, (edit out) => {
-        out.add(report.header)
-        for position, diary in diaries { out.add(report.rows(rules, diary, completions[position])) }
-      })
-
+      file_changes.write_from(
+        draft,
+        0,
+        (edit out) => report.write(rules, results, rows => out.add(rows)),
+      )
       draft.sync()  // The rename wouldn't sync a draft whose permissions keep this user out.
       draft.close()
       io.rename("{folder}/{report.draft_name()}", "{folder}/{report.file_name}")
@@ -105,6 +107,15 @@ fn warn_of_broken_rules(rules: Rules, diaries: [Diary]) {
   Log.line("daygaps: recorded slots break the rules in {count}, and are kept. The first is {first}")
 }
 
+fn survey_means(rules: Rules, completions: [Completion]) -> GroupMeans {
+  members = completions.map(each => Member { weight: Integer.from_int(1), minutes: each.minutes })
+  GroupMeans {
+    name: "",
+    diaries: members.size,
+    means: weighted_means(members, rules.activities.size),
+  }
+}
+
 fn run(options: Options) {
   rules = load_rules(options.rules)
   recorded = load_diaries(options.diaries, rules)
@@ -120,9 +131,9 @@ fn run(options: Options) {
   warn_of_broken_rules(rules, diaries)
   model = Model.learn(rules, diaries)
   completions = parallel.map(diaries, diary => complete(model, diary.slots))
-  save_reports(options.out.path(), rules, recorded, completions) catch e {
-    fail Failure.cant_save("{e}")
-  }
+  groups = [survey_means(rules, completions)]
+  results = Results { diaries: recorded, completions, groups }
+  save_reports(options.out.path(), rules, results) catch e { fail Failure.cant_save("{e}") }
 
   reviews = completions.sum(completion => completion.reviews.size)
   Console.print("Diaries: {diaries.size}, of which {complete_diaries} complete")

@@ -131,6 +131,15 @@ test "every kind of review is written out in full, in a day that starts at midni
       cy,,0,10.00
 
       """
+    expect read_file("out/means.csv") == """
+      group,diaries,activity,mean_minutes,filled_minutes
+      ,3,sleep,430.00,0.00
+      ,3,work,486.67,0.00
+      ,3,+1,480.00,0.00
+      ,3,bus,16.67,13.33
+      ,3,,26.66,0.00
+
+      """
   })
 }
 
@@ -368,6 +377,12 @@ test "the output never replaces an input" with scenarios {
     expect run_command("rules.json .review.csv.draft .")
       == failure(2, ".review.csv.draft would be replaced by the output")
     expect read_file(".review.csv.draft") == diaries_csv
+
+    name = each("means.csv", ".means.csv.draft")
+    write_file(name, diaries_csv)
+    expect run_command("rules.json {name} .")
+      == failure(2, "{name} would be replaced by the output")
+    expect read_file(name) == diaries_csv
   })
 }
 
@@ -382,6 +397,11 @@ test "a full disk exits with 3, and leaves no report of an earlier run" with sce
   })
 }
 
+// These change all four reports.
+fn other_diaries() -> Text {
+  diaries_csv.replace("eli", "flo") + "gus,04:00,04:00,sleep,home\n"
+}
+
 fn reports_in(folder: Str) -> List<Text?> {
   Report.all.map(report => read_file("{folder}/{report.file_name}"))
 }
@@ -394,10 +414,11 @@ fn is_part_of(found: [Text?], run: [Text?]) -> Bool {
 test "a kill, a power loss or a failing disk never mixes two runs' reports" with scenarios {
   set_time_limit(120s)
   with_example(() => {
-    write_file("other.csv", diaries_csv.replace("eli", "flo"))  // That changes all three reports.
+    write_file("other.csv", other_diaries())
     expect run_command(command).exit_code == 0
     expect run_command("rules.json other.csv reference").exit_code == 0
     (earlier, later) = (reports_in("out"), reports_in("reference"))
+    expect Report.all.all(report => earlier[Int(report)] != later[Int(report)])
 
     result = simulate(() => run_command("rules.json other.csv out"))
     found = reports_in("out")
@@ -430,16 +451,21 @@ test "a report keeps the permissions of the one it replaces, and a new one has t
     with scenarios {
   with_example(() => {
     _ = run_command(command)
-    expect modes() == "likeliest.csv 644, minutes.csv 644, review.csv 644"
+    expect modes() == "likeliest.csv 644, means.csv 644, minutes.csv 644, review.csv 644"
 
     mode = each(0o600, 0o666, 0o400, 0o200, 0o000)
     set_mode("likeliest.csv", mode)
+    set_mode("means.csv", 0o660)
     set_mode("minutes.csv", 0o640)
     scenarios.remove_file("out/review.csv")
-    write_file("diaries.csv", diaries_csv.replace("eli", "flo"))
+    write_file("diaries.csv", other_diaries())
     expect run_command(command).exit_code == 0
-    expect modes() == "likeliest.csv {mode.to_radix(8, 3)}, minutes.csv 640, review.csv 644"
-    expect reports_in("out").all(report => report?.contains("flo") == true)
+    expect modes()
+      == "likeliest.csv {mode.to_radix(8, 3)}, means.csv 660, minutes.csv 640, review.csv 644"
+    for report in Report.all {
+      news = if report is :means { ",6,sleep," } else { "flo" }
+      expect read_file("out/{report.file_name}")?.contains(news) == true
+    }
   })
 }
 
@@ -456,7 +482,7 @@ test "wherever a run is cut short, nothing that it wrote is open to more people"
     expect listing().filter(((_, mode, _)) => mode != 0o600) == []
 
     // The next run clears up. Only a report that went missing has lost its permissions.
-    names = ["likeliest.csv", "minutes.csv", "review.csv"]
+    names = ["likeliest.csv", "means.csv", "minutes.csv", "review.csv"]
     expected = names.map(name => "{name} {if read_file("out/{name}") is none { 644 } else { 600 }}")
     expect run_command(command).exit_code == 0
     expect modes() == expected.join(", ")
@@ -465,7 +491,7 @@ test "wherever a run is cut short, nothing that it wrote is open to more people"
 
 test "two runs into one folder act as if one ran after the other" with scenarios {
   with_example(() => {
-    write_file("other.csv", diaries_csv.replace("eli", "flo"))
+    write_file("other.csv", other_diaries())
     check_concurrent(command, "rules.json other.csv out")
   })
 }

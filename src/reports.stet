@@ -1,29 +1,42 @@
-// The three CSV files that a run writes.
+// The four CSV files that a run writes.
 import csv
 import ./completion { Completion }
 import ./day { PlaceId, Slot }
 import ./diaries { Diary }
+import ./means { Mean }
 import ./rules { Rules }
 
 pub table Report | file_name: Str  | header: Str {
   minutes        | "minutes.csv"   | "diary,activity,recorded_minutes,expected_minutes\n"
   likeliest      | "likeliest.csv" | "diary,start,end,activity,place,source\n"
   review         | "review.csv"    | "diary,start,end,minutes,from,to,reason\n"
+  means          | "means.csv"     | "group,diaries,activity,mean_minutes,filled_minutes\n"
 }
+
+// The whole survey is a group with an empty name.
+pub data GroupMeans { name: Text, diaries: Size, means: List<Mean> }
+
+// All that the reports say. The diaries are as they were recorded, and each has a completion.
+pub data Results { diaries: [Diary], completions: [Completion], groups: List<GroupMeans> }
 
 // The report is written under this name, and then renamed.
 pub fn Report.draft_name(self) -> Text { ".{@file_name}.draft" }
 
-// Returns the report's rows for one diary.
-pub fn Report.rows(self, rules: Rules, diary: Diary, completion: Completion) -> Text {
+// Passes the report to `add` a diary or a group at a time, so that it's never all in memory.
+pub fn Report.write<E>(self, rules: Rules, results: Results, add: fn(Str) fails E) {
+  add(@header)
   var out = csv.Writer.for_programs(',', line_ending: :lf)
-  match self {
-    :minutes => write_minutes(edit out, rules, diary, completion)
-    :likeliest => write_likeliest(edit out, rules, diary, completion)
-    :review => write_reviews(edit out, rules, diary, completion)
-  }
+  (diaries, completions) = (results.diaries, results.completions)
+  for at in 0..if self is :means { results.groups.size } else { diaries.size } {
+    match self {
+      :minutes => write_minutes(edit out, rules, diaries[at], completions[at])
+      :likeliest => write_likeliest(edit out, rules, diaries[at], completions[at])
+      :review => write_reviews(edit out, rules, diaries[at], completions[at])
+      :means => write_means(edit out, rules, results.groups[at])
+    }
 
-  out.take_text()
+    add(out.take_text())
+  }
 }
 
 // Zeros have rows too, so that a mean over an activity's rows is a mean over all diaries.
@@ -73,6 +86,19 @@ fn write_reviews(edit out: csv.Writer, rules: Rules, diary: Diary, completion: C
       place_name(rules, review.from),
       place_name(rules, review.to),
       review.reason.text,
+    ])
+  }
+}
+
+fn write_means(edit out: csv.Writer, rules: Rules, group: GroupMeans) {
+  for row, mean in group.means {
+    activity = if row < rules.activities.size { rules.activities[row].name } else { "" }
+    out.write_row([
+      group.name,
+      "{group.diaries}",
+      activity,
+      mean.minutes.text(),
+      mean.filled.text(),
     ])
   }
 }

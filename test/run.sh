@@ -9,8 +9,9 @@ grep -qx 'Gaps: 5, of which 1 for review' summary
 grep -qx 'eli,work,540,561.42' results/minutes.csv
 grep -qx 'eli,17:30,18:00,bus,,filled' results/likeliest.csv
 grep -q '^eli,07:40,08:00,20,home,office,' results/review.csv
+grep -qx ',5,,4.00,0.00' results/means.csv
 
-# Runs it again, and compares the permissions of likeliest.csv, minutes.csv and review.csv.
+# Runs it again, and compares the permissions of likeliest.csv, means.csv, minutes.csv and review.csv.
 expect_permissions() {
   "$PROGRAM" "$example/rules.json" "$example/diaries.csv" results > summary
   test "$(ls -l results/*.csv | cut -c 1-10 | paste -s -d ' ' -)" = "$1"
@@ -18,11 +19,12 @@ expect_permissions() {
 
 umask 022
 chmod 600 results/likeliest.csv
+chmod 660 results/means.csv
 chmod 664 results/minutes.csv
 chmod 400 results/review.csv
-expect_permissions '-rw------- -rw-rw-r-- -r--------'
+expect_permissions '-rw------- -rw-rw---- -rw-rw-r-- -r--------'
 
-# The earlier ones are now a link to a file beside it, a link into a private folder, and a pipe.
+# Three earlier ones are now a link to a file beside it, a link into a private folder, and a pipe.
 mkdir -m 700 results/private
 chmod 640 results/likeliest.csv
 mv results/likeliest.csv results/kept
@@ -31,4 +33,4 @@ mv results/minutes.csv results/private/kept
 ln -s private/kept results/minutes.csv
 rm -f results/review.csv
 mkfifo -m 666 results/review.csv
-expect_permissions '-rw-r----- -rw------- -rw-r--r--'
+expect_permissions '-rw-r----- -rw-rw---- -rw------- -rw-r--r--'
