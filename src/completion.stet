@@ -24,7 +24,7 @@ pub fn complete(model: Model, recorded: Day) -> Completion {
   for section in sections {
     slots = recorded[section.start..section.end]
     if is_complete(slots) { continue }
-    weighing = weigh(model, slots, opens_day: section.start == 0)
+    weighing = weigh(model, slots, section.start)
       else panic("every stretch in a section has a valid filling")
     for offset, doing in weighing.likeliest { likeliest[section.start + offset] = :known(doing) }
     for activity, share in weighing.expected_slots { expected_slots[activity] += share }

@@ -1,4 +1,5 @@
 import random
+import ./day { PeriodMinutes }
 import ./diaries { Diary }
 import ./oracle { is_cut_out, outcome_of, weight_of }
 import ./samples { bus, day_of, example_diaries, example_rules, is_near, slots_of, walk }
@@ -56,14 +57,14 @@ fn expect_same_as_listing_every_filling(world: World, model: Model, day: Day) {
         }
       }
     } else {
-      outcome = outcome_of(world, model.habits, day[start..end], opens_day: start == 0)
+      outcome = outcome_of(world, model.habits, day[start..end], start)
       for activity, mean in outcome.minutes { minutes[activity] += mean }
       likeliest = completion.likeliest[start..end].map(slot => {
         :known(doing) = slot else panic("a gap that has a valid filling wasn't filled")
         doing
       })
 
-      expect is_near(weight_of(model.habits, likeliest, opens_day: start == 0), outcome.heaviest)
+      expect is_near(weight_of(model.habits, likeliest, start), outcome.heaviest)
     }
 
     start = end
@@ -81,7 +82,7 @@ fn expect_same_as_listing_every_filling(world: World, model: Model, day: Day) {
 
 test "a whole day's minutes match a list of every filling" {
   day = day_of(each("s....w", "s.e.lHs", "s.b.wE.w"), start: each(0, 20, 136))
-  model = Model.learn(example_rules(), example_diaries())
+  model = Model.learn(example_rules(), example_diaries(), each<PeriodMinutes?>(none, 120))
   expect_same_as_listing_every_filling(example_world, model, day)
 }
 
@@ -95,7 +96,7 @@ test "a day with both reviewed and filled gaps matches a list of every filling" 
     "s.eEbHw.p",
   )
   day = day_of(letters, start: each(0, 17, 121))
-  model = example_world.model()
+  model = example_world.model(each<PeriodMinutes?>(none, 120))
   completion = complete(model, day)
   expect not completion.reviews.is_empty() and completion.likeliest != day
   expect_same_as_listing_every_filling(example_world, model, day)
@@ -119,6 +120,7 @@ test "days under generated rules match a list of every filling" (seed: u64) {
   padded = moves.first_bytes(1).repeat(before) + moves + moves.last_bytes(1).repeat(room - before)
   day = slots_of(with_few_gaps(opening + padded + closing))
   expect_same_as_listing_every_filling(world, world.model(), day)
+  expect_same_as_listing_every_filling(world, world.model([10, 120, 1440][rng.below(3)]), day)
 }
 
 // Listing a day's fillings is slow, so the gaps after the first four become recorded travel.

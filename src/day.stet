@@ -11,6 +11,11 @@ pub type PlaceId = Size
 // A boundary between slots, counted from the start of the diary's day.
 pub type Time = Int where 0 <= it <= slots_per_day
 
+// The length of each of a day's equal periods.
+pub type PeriodMinutes = Int
+  where it > 0 and it % slot_minutes == 0 and minutes_per_day % it == 0,
+    "has to be a multiple of 10 that divides 1440, such as 120"
+
 // Converts between slots and times of day. Many surveys start their day at 04:00.
 pub type DayClock { start: Time }
 

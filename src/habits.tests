@@ -5,14 +5,16 @@ import ./samples {
 }
 import ./worlds { random_world }
 
-fn learn_from(days: [Str]) -> Habits {
-  Habits.learn(example_rules(), days.map(letters => Diary { id: letters, slots: day_of(letters) }))
+fn diaries_of(days: [Str]) -> List<Diary> {
+  days.map(letters => Diary { id: letters, slots: day_of(letters) })
 }
+
+fn learn_from(days: [Str]) -> Habits { Habits.learn(example_rules(), diaries_of(days)) }
 
 fn chance(weight: Weight) -> F64 { weight.share_of(Weight.one()) }
 
-fn Habits.chance_of(self, from: Doing, to: Doing) -> F64 {
-  chance(@successions[@kind_of(from)][@kind_of(to)])
+fn Habits.chance_of(self, from: Doing, to: Doing, period: Size = 0) -> F64 {
+  chance(@periods[period].successions[@kind_of(from)].value[@kind_of(to)])
 }
 
 // Of the 6 episodes, 4 are sleep and 2 are meals. The rules allow 10 kinds, so the imagined episode
@@ -29,7 +31,7 @@ test "successions, worked out by hand" {
 
 // The meals stopped twice and went on 3 times, so overall the chance of stopping is 2.5 / 6.
 test "lengths, worked out by hand" {
-  meals = learn_from(["sees", "seees"]).lengths[eat]
+  meals = learn_from(["sees", "seees"]).periods[0].lengths[eat]
   overall = 2.5 / 6.0
   (first, second, third) = (overall / 3.0, (1.0 + overall) / 3.0, (1.0 + overall) / 2.0)
   fourth_reached = (1.0 - first) * (1.0 - second) * (1.0 - third)
@@ -54,7 +56,7 @@ test "the first episode's lengths, worked out by hand" {
 
 test "an activity that never opened a day has its later lengths there" {
   habits = learn_from(["sees", "seees"])
-  expect habits.opening_lengths[eat] == habits.lengths[eat]
+  expect habits.opening_lengths[eat] == habits.periods[0].lengths[eat]
 }
 
 // No meal came later, so the first one leans on even odds at every length.
@@ -68,13 +70,13 @@ test "an episode that takes the whole day isn't seen to stop" {
 test "the ends of the day don't count as the ends of a sleep" {
   habits = learn_from(List.filled(20, "sees"[..]))
   expect chance(habits.opening_lengths[sleep].exactly[31]) > 0.9
-  expect chance(habits.lengths[sleep].exactly[31]) < 0.001
-  expect chance(habits.lengths[sleep].exactly[111]) < 0.001
+  expect chance(habits.periods[0].lengths[sleep].exactly[31]) < 0.001
+  expect chance(habits.periods[0].lengths[sleep].exactly[111]) < 0.001
 }
 
 test "the chances of an activity's lengths add up to one" {
   habits = Habits.learn(example_rules(), example_diaries())
-  for lengths in habits.lengths + habits.opening_lengths {
+  for lengths in habits.periods[0].lengths + habits.opening_lengths {
     var total = lengths.at_least[144]
     for length in 1..144 { total = total.plus(lengths.exactly[length]) }
     expect is_near(chance(total), 1.0)
@@ -86,7 +88,10 @@ fn total_chance(weights: [Weight]) -> F64 { weights.sum(weight => chance(weight)
 // The second diary has sleep at the office, which the rules don't allow.
 test "a day opens with something, and something follows a sleep" {
   habits = learn_from([each("sees", "szs")])
-  expect is_near(total_chance(habits.successions[habits.kind_of(:at(sleep, home))]), 1.0)
+  expect is_near(
+    total_chance(habits.periods[0].successions[habits.kind_of(:at(sleep, home))].value),
+    1.0,
+  )
   expect is_near(total_chance(habits.openings), 1.0)
 }
 
@@ -104,16 +109,22 @@ test "under any rules and complete diaries, the chances of what comes next add u
     Diary { id: letters, slots: day_of(letters, start: 0) }
   })
 
-  habits = Habits.learn(random_world(edit rng).rules(), diaries)
-  expect is_near(total_chance(habits.openings), 1.0)
-  for chances in habits.successions { expect is_near(total_chance(chances), 1.0) }
+  all_day = Habits.learn(random_world(edit rng).rules(), diaries)
+  for habits in [all_day, all_day.by_period(diaries, 60)] {
+    expect is_near(total_chance(habits.openings), 1.0)
+    for period in habits.periods {
+      for chances in period.successions { expect is_near(total_chance(chances.value), 1.0) }
+    }
+  }
 }
 
 test "a diary with a gap teaches nothing, even if it breaks the rules" {
   alone = learn_from(["sees"])
   beside = learn_from(["sees", "sppEps", "sz.s"])
-  expect beside.lengths == alone.lengths and beside.opening_lengths == alone.opening_lengths
-  expect beside.successions[..10].map(row => copy row[..10]) == alone.successions
+  expect beside.periods[0].lengths == alone.periods[0].lengths
+  expect beside.opening_lengths == alone.opening_lengths
+  expect beside.periods[0].successions[..10].map(row => Frozen.of(copy row.value[..10]))
+    == alone.periods[0].successions
   expect beside.doings == alone.doings + [Doing.at(sleep, office)]
   expect beside.kind_of(:at(shopping, shop)) == 5
 }
@@ -139,11 +150,49 @@ test "the same activity in a new place is a new episode" {
     habits.chance_of(:at(leisure, home), :at(leisure, garden)),
     (1.0 + 2.0 / 12.0) / 2.0,
   )
-  expect is_near(chance(habits.lengths[leisure].exactly[1]), (2.0 + 2.5 / 3.0) / 3.0)
+  expect is_near(chance(habits.periods[0].lengths[leisure].exactly[1]), (2.0 + 2.5 / 3.0) / 3.0)
 }
 
 // It has sleep at the office, and no travel there or back.
 test "a complete diary is learned from even if it breaks the rules" {
   habits = learn_from(["szs"])
   expect is_near(habits.chance_of(:at(sleep, home), :at(sleep, office)), (1.0 + 2.0 / 11.0) / 2.0)
+}
+
+fn learn_by_period(days: [Str], minutes: PeriodMinutes) -> Habits {
+  learn_from(days).by_period(diaries_of(days), minutes)
+}
+
+// Both meals begin in slot 31. Periods of 30 minutes divide the day at slots 30 and 33, so one
+// sleep begins in the meals' period, and the other day's leisure begins in the next.
+test "a succession belongs to its later episode's period, worked out by hand" {
+  days = ["ses", "seel"]
+  (habits, meal, bed) = (learn_by_period(days, 30), Doing.at(eat, home), Doing.at(sleep, home))
+  wider = learn_from(days).chance_of(meal, bed)
+  expect is_near(habits.chance_of(meal, bed, period: 10), (1.0 + wider) / 2.0)
+  expect is_near(habits.chance_of(meal, bed, period: 11), wider / 2.0)
+  expect habits.chance_of(meal, bed, period: 9) == wider
+  expect habits.chance_of(meal, meal, period: 10) == 0.0
+}
+
+// One meal begins in slot 32 and runs on into the next period, where the other begins.
+test "an episode's lengths belong to the period where it begins, worked out by hand" {
+  days = ["ssees", "ssses"]
+  habits = learn_by_period(days, 30)
+  wider = chance(learn_from(days).periods[0].lengths[eat].exactly[1])
+  expect is_near(chance(habits.period_at(32).lengths[eat].exactly[1]), wider / 2.0)
+  expect is_near(chance(habits.period_at(33).lengths[eat].exactly[1]), (1.0 + wider) / 2.0)
+  expect chance(habits.period_at(36).lengths[eat].exactly[1]) == wider
+}
+
+test "the day's first episode is in no period" {
+  (all_day, habits) = (learn_from(["sees", "ses"]), learn_by_period(["sees", "ses"], 120))
+  expect habits.openings == all_day.openings and habits.opening_lengths == all_day.opening_lengths
+  expect habits.periods[0] == all_day.periods[0]
+}
+
+test "one period is learned again too, and not from a diary with a gap" {
+  (meal, bed) = (Doing.at(eat, home), Doing.at(sleep, home))
+  wider = learn_from(["ses"]).chance_of(meal, bed)
+  expect is_near(learn_by_period(["ses", "ses.s"], 1440).chance_of(meal, bed), (1.0 + wider) / 2.0)
 }

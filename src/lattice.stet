@@ -1,7 +1,7 @@
 // All the valid fillings of some slots, as the paths through a graph. Each episode of a filling
 // takes two steps: one to where it begins, and one to where it ends. A filling's weight is the
 // product of its steps' weights. Every step leads to a point with a higher number.
-import ./day { Slot }
+import ./day { Slot, Time }
 import ./gaps { is_anchor }
 import ./habits { Kind }
 import ./model { Model, OwedId, nothing_owed }
@@ -30,7 +30,7 @@ type Layer {
 pub type Lattice {
   model: read Model,
   recorded: [Slot],
-  opens_day: Bool,
+  start: Time,  // When the first of those slots is.
   layers: List<Layer>,
   pub readonly points: List<Point>,
 }
@@ -39,7 +39,7 @@ pub type Lattice {
   claim has_known_debts(@model, @points)
   claim every time, layer in @layers { is_layer(@model, @recorded, @points, time, layer) }
 
-pub fn Lattice.new(model: Model, slots: [Slot], opens_day: Bool) -> Lattice {
+pub fn Lattice.new(model: Model, slots: [Slot], start: Time) -> Lattice {
   require not slots.is_empty()
   claim identical(result.model, model) and result.recorded == slots
 
@@ -66,7 +66,7 @@ pub fn Lattice.new(model: Model, slots: [Slot], opens_day: Bool) -> Lattice {
 
   proof layers_stay(model, slots, points, points + [:finish], layers)
   points.push(:finish)
-  Lattice { model, recorded: slots, opens_day, layers, points }
+  Lattice { model, recorded: slots, start, layers, points }
 }
 
 // At a place, what's owed follows from the place. On a journey it could be anything.
@@ -109,7 +109,8 @@ pub fn Lattice.each_step(self, from: Size, visit: fn(Size, Weight)) {
     :begins(state) => @each_ending(state, visit)
     :ends(state) if state.time == @layers.size - 1 => visit(@points.size - 1, Weight.one())
     :ends(state) => {
-      @each_beginning(state.time + 1, state.owed, @model.habits.successions[state.kind], visit)
+      period = @model.habits.period_at(@start + state.time + 1)
+      @each_beginning(state.time + 1, state.owed, period.successions[state.kind].value, visit)
     }
     :finish => {}
   }
@@ -134,10 +135,10 @@ fn Lattice.each_beginning(
 fn Lattice.each_ending(self, first: State, visit: fn(Size, Weight)) {
   habits = @model.habits
   activity = habits.doings[first.kind].activity()
-  by_activity = if @opens_day and first.time == 0 {
+  by_activity = if @start + first.time == 0 {
     habits.opening_lengths[..]
   } else {
-    habits.lengths[..]
+    habits.period_at(@start + first.time).lengths[..]
   }
 
   lengths = by_activity[activity]

@@ -38,9 +38,18 @@ pub fn Tally.odds_leaning_on(self, priors: [Odds]) -> List<Odds> {
 }
 
 // The chance of each length, in slots.
-pub type Lengths { pub readonly exactly: List<Weight>, pub readonly at_least: List<Weight> }
+pub type Lengths {
+  odds: List<Odds>,
+  pub readonly exactly: List<Weight>,
+  pub readonly at_least: List<Weight>,
+}
 
-pub fn Lengths.new(odds: [Odds]) -> Lengths {
+// Learns the odds again from some of the episodes, leaning on these.
+pub fn Lengths.learned_again(self, tally: Tally) -> Lengths {
+  Lengths.new(tally.odds_leaning_on(@odds))
+}
+
+pub fn Lengths.new(take odds: List<Odds>) -> Lengths {
   var exactly: List<Weight> = [Weight.zero()], at_least: List<Weight> = [Weight.one()]
   var reached = Weight.one()
   for length in 1..=slots_per_day {
@@ -49,5 +58,5 @@ pub fn Lengths.new(odds: [Odds]) -> Lengths {
     reached = reached.times(Weight.of_chance(odds[length].go_on))
   }
 
-  Lengths { exactly, at_least }
+  Lengths { odds, exactly, at_least }
 }

@@ -8,7 +8,7 @@ import parallel
 import system
 import ./certainty { with_certain_places }
 import ./completion { Completion, complete }
-import ./day { is_complete }
+import ./day { PeriodMinutes, is_complete }
 import ./diaries { Diary, read_diaries }
 import ./gaps { count_gaps }
 import ./means { Member, weighted_means }
@@ -21,9 +21,12 @@ data Options {
   rules: cli.File,  // JSON: where each activity can happen, and which changes of place need travel
   diaries: cli.File,  // CSV, with the columns diary, start, end, activity and place
   out: cli.File,  // the folder for minutes.csv, likeliest.csv, review.csv and means.csv
+  period: PeriodMinutes?,  // learn each period of the day by itself. 120 is recommended
 }
 
-Options is cli.Cli { rules as "RULES", diaries as "DIARIES", out as "OUT" }
+Options is cli.Cli {
+  rules as "RULES", diaries as "DIARIES", out as "OUT", period as "--period MINUTES"
+}
 
 // The ways that a run can fail. Each one holds the message for the user.
 type Failure = bad_input(Text) | cant_start(Text) | cant_save(Text)
@@ -129,7 +132,7 @@ fn run(options: Options) {
   }
 
   warn_of_broken_rules(rules, diaries)
-  model = Model.learn(rules, diaries)
+  model = Model.learn(rules, diaries, options.period)
   completions = parallel.map(diaries, diary => complete(model, diary.slots))
   groups = [survey_means(rules, completions)]
   results = Results { diaries: recorded, completions, groups }

@@ -519,3 +519,94 @@ test "the warning counts the diaries that break the rules, and names the first" 
       == "daygaps: recorded slots break the rules in 2 diaries, and are kept. The first is gus\n"
   })
 }
+
+// Two complete diaries, and two that stop in the evening. One of those also has a gap for review.
+const evening_rules = """
+  \{
+    "day_starts": "04:00",
+    "places": ["home", "office"],
+    "activities": \{ "sleep": ["home"], "tv": ["home"], "work": ["office"] },
+    "travel_activities": ["bus"],
+    "travel_minutes": \{ "home": \{ "office": 30 } }
+  }
+  """
+
+const evening_diaries = """
+  diary,start,end,activity,place,Kind,wt
+  ann,04:00,07:00,sleep,home,worker,2
+  ann,07:00,07:30,bus,,worker,2.0
+  ann,07:30,17:00,work,office, worker ,2
+  ann,17:00,17:30,bus,,,
+  ann,17:30,22:00,tv,home,,
+  ann,22:00,04:00,sleep,,,
+  bo,04:00,08:00,sleep,home,,
+  bo,08:00,14:00,tv,home,retired,0.5
+  bo,14:00,15:00,sleep,home,,
+  bo,15:00,17:00,tv,home,,
+  bo,17:00,17:20,sleep,home,,
+  bo,17:20,23:30,tv,home,,
+  bo,23:30,04:00,sleep,home,,
+  cy,04:00,07:00,sleep,home,worker,1.5
+  cy,07:00,07:30,bus,,,
+  cy,07:30,17:00,work,office,,
+  cy,17:00,17:30,bus,,,
+  cy,17:30,19:00,tv,home,,
+  di,04:00,07:00,sleep,home,student,4
+  di,07:20,17:00,work,office,,
+  di,17:00,17:30,bus,,,
+  di,17:30,19:00,tv,home,,
+
+  """
+
+const evening_summary = "Diaries: 4, of which 2 complete\nGaps: 3, of which 1 for review\n"
+
+fn with_evenings(scene: fn()) {
+  files = [("rules.json", evening_rules.bytes), ("diaries.csv", evening_diaries.bytes)]
+  scenarios.run(main, autostart: false, files: files, scene)
+}
+
+// Returns the diary's minutes of sleep, tv, work and bus.
+fn expected_minutes(diary: Str) -> Text {
+  rows_of(diary, "minutes.csv").lines()[..4].map(row => row.cut_last(',').1 else "").join(" ")
+}
+
+fn expect_evenings(options: Str, summary: Str, cy: Str, di: Str) {
+  expect run_command("{command} {options}") == CommandResult { stdout: summary }
+  expect_reviews(["di,07:00,07:20,20"])
+  expect expected_minutes("cy") == cy and expected_minutes("di") == di
+}
+
+test "with no options, the other columns are ignored" with scenarios {
+  with_evenings(() => {
+    expect_evenings("", evening_summary, "380.08 409.23 583.42 67.27", "380.08 409.23 593.42 37.27")
+    expect read_file("out/means.csv") == """
+      group,diaries,activity,mean_minutes,filled_minutes
+      ,4,sleep,472.54,100.04
+      ,4,tv,484.62,159.62
+      ,4,work,436.71,6.71
+      ,4,bus,41.13,3.64
+      ,4,,5.00,0.00
+
+      """
+  })
+}
+
+test "periods fill an evening from other evenings" with scenarios {
+  with_evenings(() => {
+    expect_evenings(
+      "--period 120",
+      evening_summary,
+      "428.24 372.37 575.91 63.48",
+      "428.24 372.37 585.91 33.48",
+    )
+  })
+}
+
+test "a period has to be whole slots, and divide the day" with scenarios {
+  with_evenings(() => {
+    result =
+      run_command("{command} --period {each("70", "0", "-120", "15", "2880", "2h", "120.0")}")
+    expect result.exit_code == 2 and result.stdout == "" and result.stderr.contains("--period")
+    expect reports_in("out").all(report => report is none)
+  })
+}

@@ -1,5 +1,5 @@
 // The rules and the habits of one survey, with the rule on travel worked out ahead as a table.
-import ./day { Doing }
+import ./day { Doing, PeriodMinutes }
 import ./diaries { Diary }
 import ./habits { Habits }
 import ./rules { Rules }
@@ -42,10 +42,11 @@ pub spec fn is_row(
   }
 }
 
-pub fn Model.learn(rules: Rules, diaries: [Diary]) -> Model {
+pub fn Model.learn(rules: Rules, diaries: [Diary], period: PeriodMinutes? = none) -> Model {
   claim identical(result.rules, rules)
 
-  habits = Habits.learn(rules, diaries)
+  all_day = Habits.learn(rules, diaries)
+  habits = if period is some(minutes) { all_day.by_period(diaries, minutes) } else { all_day }
   var found: List<Owed> = [rules.journeys.nothing_owed()]
   var ids: Map<Owed, OwedId> = Map.of_pairs([(found[0], nothing_owed)])
   var steps = List<List<OwedId?>>()

@@ -50,27 +50,25 @@ pub fn valid_fillings(world: World, recorded: [Slot]) -> List<List<Doing>> {
 }
 
 // Multiplies the learned chances of one filling's episodes, which habits.tests checks by hand.
-pub fn weight_of(habits: Habits, filling: [Doing], opens_day: Bool) -> F64 {
+pub fn weight_of(habits: Habits, filling: [Doing], start: Int) -> F64 {
   episodes = filling.chunks_by(doing => doing)
-  var product = 1.0
+  var product = 1.0, time = start
   for position, episode in episodes {
+    period = habits.periods[time / (144 / habits.periods.size)]
     kind = habits.kind_of(episode[0])
     chance = if position == 0 {
       habits.openings[kind]
     } else {
-      habits.successions[habits.kind_of(episodes[position - 1][0])][kind]
+      period.successions[habits.kind_of(episodes[position - 1][0])].value[kind]
     }
 
     activity = activity_of(episode[0])
-    lengths = if position == 0 and opens_day {
-      habits.opening_lengths[activity]
-    } else {
-      habits.lengths[activity]
-    }
+    lengths = if time == 0 { habits.opening_lengths[activity] } else { period.lengths[activity] }
 
     is_last = position == episodes.size - 1
     length = if is_last { lengths.at_least[episode.size] } else { lengths.exactly[episode.size] }
     product *= chance.share_of(Weight.one()) * length.share_of(Weight.one())
+    time += episode.size
   }
 
   product
@@ -79,10 +77,10 @@ pub fn weight_of(habits: Habits, filling: [Doing], opens_day: Bool) -> F64 {
 // What a run of slots comes to, over all its valid fillings.
 pub data Outcome { minutes: List<F64>, heaviest: F64 }
 
-pub fn outcome_of(world: World, habits: Habits, recorded: [Slot], opens_day: Bool) -> Outcome {
+pub fn outcome_of(world: World, habits: Habits, recorded: [Slot], start: Int) -> Outcome {
   var total = 0.0, heaviest = 0.0, minutes = List.filled(7, 0.0)
   for filling in valid_fillings(world, recorded) {
-    weight = weight_of(habits, filling, opens_day)
+    weight = weight_of(habits, filling, start)
     total += weight
     if weight > heaviest { heaviest = weight }
     for doing in filling { minutes[activity_of(doing)] += 10.0 * weight }

@@ -1,5 +1,5 @@
 // Weighs all the fillings of some slots at once, by working back through their lattice.
-import ./day { Doing, Slot }
+import ./day { Doing, Slot, Time }
 import ./lattice { Lattice }
 import ./model { Model }
 import ./weight { Weight }
@@ -14,9 +14,9 @@ pub data Weighing {
 // next point on that one.
 type Ahead { total: Weight, best: Weight, best_next: Size }
 
-// Returns none if the slots have no valid filling.
-pub fn weigh(model: Model, slots: [Slot], opens_day: Bool) -> Weighing? {
-  lattice = Lattice.new(model, slots, opens_day)
+// The slots begin at `start`. Returns none if they have no valid filling.
+pub fn weigh(model: Model, slots: [Slot], start: Time) -> Weighing? {
+  lattice = Lattice.new(model, slots, start)
   ahead = look_ahead(lattice)
   if ahead[0].total.is_zero() { return none }
   Weighing {

@@ -1,17 +1,18 @@
 import random
+import ./day { PeriodMinutes }
 import ./oracle { activity_of, valid_fillings, weight_of }
 import ./samples { day_of, is_near, slots_of }
 import ./worlds { World, anchor_at, example_world, far_world, random_world }
 
-fn expect_same_as_listing_every_filling(world: World, model: Model, letters: Str, opens_day: Bool) {
+fn expect_same_as_listing_every_filling(world: World, model: Model, letters: Str, start: Time) {
   slots = slots_of(letters)
   fillings = valid_fillings(world, slots)
-  weighing = weigh(model, slots, opens_day) else {
+  weighing = weigh(model, slots, start) else {
     expect fillings == []
     return
   }
 
-  weights = fillings.map(filling => weight_of(model.habits, filling, opens_day))
+  weights = fillings.map(filling => weight_of(model.habits, filling, start))
   best = fillings.find(weighing.likeliest) else panic("the likeliest filling isn't valid")
   expect weights.all(weight => weight <= weights[best] or is_near(weight, weights[best]))
 
@@ -31,14 +32,14 @@ fn expect_same_as_listing_every_filling(world: World, model: Model, letters: Str
 }
 
 test "chosen gaps match a list of every filling" {
-  model = example_world.model()
+  model = example_world.model(each<PeriodMinutes?>(none, 10, 120))
   cases = [
     ".", "...", "s...w", "s....w", "s..w", "ss..ee.l", "e.ee.e", "s.b.w", "sb..w", "s..bw", "s.bb",
     "bb.w", "sw.w", "s.sbw", "sbw.s", "wEEw", "s.H.p", "sHw", "s.z", "z.z", "sE...W", "w.E.",
   ]
   for letters in cases {
-    for opens_day in [false, true] {
-      expect_same_as_listing_every_filling(example_world, model, letters, opens_day)
+    for start in [0, 21] {  // With periods of two hours, a new one begins in slot 24.
+      expect_same_as_listing_every_filling(example_world, model, letters, start)
     }
   }
 }
@@ -46,7 +47,11 @@ test "chosen gaps match a list of every filling" {
 type Pick = Int where 0 <= it < 16
 type Picks = List<Pick> where 1 <= it.size <= 7
 
-test "generated gaps match a list of every filling" (picks: Picks, opens_day: Bool) {
+test "generated gaps match a list of every filling" (
+  picks: Picks,
+  opens_day: Bool,
+  has_periods: Bool,
+) {
   set_time_limit(120s)
   var letters = ""
   for pick in picks {
@@ -55,7 +60,13 @@ test "generated gaps match a list of every filling" (picks: Picks, opens_day: Bo
     letters.push(if letter == '.' and letters.count(".") == 3 { 'E' } else { letter })
   }
 
-  expect_same_as_listing_every_filling(example_world, example_world.model(), letters, opens_day)
+  model = example_world.model(if has_periods { 30 } else { none })
+  expect_same_as_listing_every_filling(
+    example_world,
+    model,
+    letters,
+    if opens_day { 0 } else { 19 },
+  )
 }
 
 test "long journeys that differ each way match a list of every filling" {
@@ -67,7 +78,7 @@ test "long journeys that differ each way match a list of every filling" {
       for recorded in max(needed - 3, 0)..=needed {
         (early, late) = ("b".repeat(recorded / 2), "f".repeat(recorded - recorded / 2))
         letters = "{anchor_at(from)}.{early}.{late}{anchor_at(to)}"
-        expect_same_as_listing_every_filling(far_world, model, letters, opens_day: false)
+        expect_same_as_listing_every_filling(far_world, model, letters, start: 1)
       }
     }
   }
@@ -80,21 +91,21 @@ test "moves under generated rules match a list of every filling" (seed: u64, ope
   model = world.model()
   for from in 0..4 {
     letters = world.random_move(edit rng, from, to: rng.below(4))
-    expect_same_as_listing_every_filling(world, model, letters, opens_day)
+    expect_same_as_listing_every_filling(world, model, letters, if opens_day { 0 } else { 19 })
   }
 }
 
 test "a usual morning is the likeliest, with its bus ride" {
-  weighing = weigh(example_world.model(), day_of("s......w", start: 17)[..48], opens_day: true)
+  weighing = weigh(example_world.model(), day_of("s......w", start: 17)[..48], start: 0)
     else panic("there's time for the journey")
   expect weighing.likeliest[17..25].map(doing => Slot.known(doing)) == slots_of("seeebbbw")
 }
 
 test "a day whose weight is too small for a float is still filled" {
   model = example_world.model()
-  long = weigh(model, slots_of("zp".repeat(70) + "s..s"), opens_day: true) else panic("it's valid")
-  short = weigh(model, slots_of("ps..s"), opens_day: true) else panic("it's valid")
-  expect weight_of(model.habits, long.likeliest, true) == 0.0
+  long = weigh(model, slots_of("zp".repeat(70) + "s..s"), start: 0) else panic("it's valid")
+  short = weigh(model, slots_of("ps..s"), start: 0) else panic("it's valid")
+  expect weight_of(model.habits, long.likeliest, 0) == 0.0
   expect long.likeliest[140..] == short.likeliest[1..]
   for activity, slots in short.expected_slots {
     expect is_near(long.expected_slots[activity], slots)

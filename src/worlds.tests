@@ -1,7 +1,7 @@
 // Sets of rules for tests, as plain tables. The oracle reads the tables, and the program reads the
 // JSON that's written from them. All have the example's names, so `slots_of` suits each of them.
 import random
-import ./day { Doing, Slot }
+import ./day { Doing, PeriodMinutes, Slot }
 import ./diaries { Diary }
 import ./model { Model }
 import ./rules { Rules }
@@ -107,8 +107,8 @@ pub fn World.rules(self) -> Rules {
 }
 
 // One diary here breaks the example's rules, so that a test's slots may too.
-pub fn World.model(self) -> Model {
-  Model.learn(@rules(), example_diaries() + [Diary { id: "odd", slots: day_of("sz.s") }])
+pub fn World.model(self, period: PeriodMinutes? = none) -> Model {
+  Model.learn(@rules(), example_diaries() + [Diary { id: "odd", slots: day_of("sz.s") }], period)
 }
 
 test "the example's world has the example's rules" {

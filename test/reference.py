@@ -5,7 +5,7 @@ The model shares nothing with the program. It learns its own chances, and goes a
 where the program goes an episode at a time, so it can check gaps that have too many fillings to
 list. Usage: reference.py [SURVEYS]
 """
-import csv, itertools, json, os, random, subprocess, sys
+import csv, functools, itertools, json, os, random, subprocess, sys
 from collections import Counter, defaultdict, namedtuple
 from decimal import Decimal  # A day's weight can be too small for a float.
 
@@ -75,44 +75,80 @@ def with_certain_places(rules, day):
     return [slot if time in rushed else (slot[0], places[time]) for time, slot in enumerate(day)]
 
 
+Episode = namedtuple("Episode", "previous slot began length")
+
+
+def episodes_of(rules, days):
+    for day in days:
+        if all(is_known(rules, slot) for slot in day):
+            previous, time = None, 0
+            for slot, run in itertools.groupby(day):
+                length = len(list(run))
+                yield Episode(previous, slot, time, length)
+                previous, time = slot, time + length
+
+
 class Habits:
     def __init__(self, rules, days):
         episodes, self.follows = Counter(), defaultdict(Counter)
         self.stopped, self.went_on = defaultdict(Counter), defaultdict(Counter)
-        for day in days:
-            if not all(is_known(rules, slot) for slot in day):
-                continue
-            previous, time = None, 0
-            for slot, run in itertools.groupby(day):
-                length, is_first = len(list(run)), time == 0
-                time += length
-                episodes[slot] += 1
-                self.follows[previous][slot] += 1
-                self.went_on[slot[0], is_first].update(range(1, length))
-                if time < 144:
-                    self.stopped[slot[0], is_first][length] += 1
-                previous = slot
+        for previous, slot, began, length in episodes_of(rules, days):
+            episodes[slot] += 1
+            self.follows[previous][slot] += 1
+            self.went_on[slot[0], began == 0].update(range(1, length))
+            if began + length < 144:
+                self.stopped[slot[0], began == 0][length] += 1
         self.shares = {slot: episodes[slot] + 1 for slot in [*allowed(rules), *episodes]}
 
-    def chance_of_next(self, previous, slot):
+    def chance_of_next(self, previous, slot, time):
         shares = sum(share for other, share in self.shares.items() if other != previous)
         imagined = Decimal(self.shares.get(slot, 1)) / shares if shares else Decimal(1)
         seen = self.follows[previous]
         return (seen[slot] + imagined) / (sum(seen.values()) + 1)
 
-    def chance_of_stopping(self, activity, is_first, length):
+    def chance_of_stopping(self, activity, began, length):
+        is_first = began == 0
         stopped, went_on = self.stopped[activity, is_first], self.went_on[activity, is_first]
         if is_first:
-            prior = self.chance_of_stopping(activity, False, length)
+            prior = self.chance_of_stopping(activity, 1, length)
         else:
             stops = sum(stopped.values())
             prior = (stops + Decimal("0.5")) / (stops + sum(went_on.values()) + 1)
         return (stopped[length] + prior) / (stopped[length] + went_on[length] + 1)
 
 
+class LearnedAgain:
+    """Each chance is (times it happened + wider chance) / (times it could have + 1)."""
+
+    def __init__(self, wider, episodes, period_minutes):
+        self.wider, self.episodes, self.period_minutes = wider, list(episodes), period_minutes
+
+    def period_of(self, began):
+        return began * 10 // self.period_minutes if began else None
+
+    def beside(self, began):
+        return [each for each in self.episodes if self.period_of(each.began) == self.period_of(began)]
+
+    @functools.cache
+    def chance_of_next(self, previous, slot, time):
+        could = [each for each in self.beside(time) if each.previous == previous]
+        happened = sum(each.slot == slot for each in could)
+        return (happened + self.wider.chance_of_next(previous, slot, time)) / (len(could) + 1)
+
+    @functools.cache
+    def chance_of_stopping(self, activity, began, length):
+        could = [
+            each for each in self.beside(began)
+            if each.slot[0] == activity and each.length >= length and each.began + length < 144
+        ]
+        happened = sum(each.length == length for each in could)
+        wider = self.wider.chance_of_stopping(activity, began, length)
+        return (happened + wider) / (len(could) + 1)
+
+
 # How a filling stands after some slot: its episode, its latest place, the minutes of travel since
 # that place, and whether anything has been filled since the latest wholly recorded place.
-State = namedtuple("State", "slot length is_first place travelled has_filled")
+State = namedtuple("State", "slot length began place travelled has_filled")
 
 
 def weigh(rules, habits, day, times, only=None):
@@ -121,7 +157,7 @@ def weigh(rules, habits, day, times, only=None):
     With `only`, it weighs just that filling.
     """
     # For each state: its fillings' total weight, the heaviest one's, and their weighted minutes.
-    states = {State(None, 0, False, "", 0, False): (Decimal(1), Decimal(1), Counter())}
+    states = {State(None, 0, 0, "", 0, False): (Decimal(1), Decimal(1), Counter())}
     for time in times:
         recorded, following = day[time], {}
         choices = [recorded] if is_known(rules, recorded) else [
@@ -132,20 +168,20 @@ def weigh(rules, habits, day, times, only=None):
             has_filled = state.has_filled or not is_known(rules, recorded)
             stop = Decimal(1)
             if state.slot:
-                stop = habits.chance_of_stopping(state.slot[0], state.is_first, state.length)
+                stop = habits.chance_of_stopping(state.slot[0], state.began, state.length)
             for slot in choices:
                 activity, place = slot
                 required = rules.minutes[state.place][place] if state.place and place else 0
                 if (has_filled and state.travelled < required) or (only and only[time] != slot):
                     continue
                 if slot == state.slot:
-                    chance, length, is_first = 1 - stop, state.length + 1, state.is_first
+                    chance, length, began = 1 - stop, state.length + 1, state.began
                 else:
-                    chance = stop * habits.chance_of_next(state.slot, slot)
-                    length, is_first = 1, time == 0
+                    chance = stop * habits.chance_of_next(state.slot, slot, time)
+                    length, began = 1, time
                 travelled = 0 if place else min(state.travelled + 10, longest_journey)
                 after = State(
-                    slot, length, is_first, place or state.place, travelled,
+                    slot, length, began, place or state.place, travelled,
                     has_filled and not all(recorded),
                 )
                 so_far, best, sums = following.get(after, (0, 0, Counter()))
@@ -170,7 +206,7 @@ def unexplained_times(rules, habits, day):
     }
 
 
-def run_program(rng, rules, days):
+def run_program(rng, rules, days, options):
     """Returns each diary's expected minutes, its likeliest day and the times sent for review."""
     with open("small.json", "w") as file:
         json.dump({
@@ -184,7 +220,7 @@ def run_program(rng, rules, days):
     rng.shuffle(rows)
     with open("small.csv", "w") as file:
         file.writelines(["diary,start,end,activity,place\n"] + rows)
-    command = [os.environ["PROGRAM"], "small.json", "small.csv", "small"]
+    command = [os.environ["PROGRAM"], "small.json", "small.csv", "small", *options]
     result = subprocess.run(command, capture_output=True)
     assert result.returncode == 0, result
 
@@ -223,6 +259,22 @@ def check_day(rules, habits, day, minutes, likeliest, reviewed):
         assert abs(minutes[activity] - expected[activity]) < 0.01, (activity, minutes, expected)
 
 
+def check_survey(seed, rng, rules, days, period):
+    given = {id: with_certain_places(rules, day) for id, day in days.items()}
+    habits, options = Habits(rules, given.values()), []
+    if period:
+        later_episodes = [each for each in episodes_of(rules, given.values()) if each.began > 0]
+        habits = LearnedAgain(habits, later_episodes, period)
+        options += ["--period", str(period)]
+    minutes, likeliest, reviewed = run_program(rng, rules, days, options)
+    for id, day in given.items():
+        try:
+            check_day(rules, habits, day, minutes[id], likeliest[id], reviewed[id])
+        except Exception:
+            print(f"The program and the model differ on diary {id} of survey {seed} with {options}")
+            raise
+
+
 for seed in range(int(sys.argv[1]) if len(sys.argv) > 1 else 30):
     rng = random.Random(seed)
     rules, complete = make_rules(rng), rng.randint(1, 4)
@@ -231,12 +283,5 @@ for seed in range(int(sys.argv[1]) if len(sys.argv) > 1 else 30):
         for n in range(8)
     }
     days["placeless"] = [(activity, "") for activity, _ in make_day(rng, rules, rng.randint(0, 1))]
-    given = {id: with_certain_places(rules, day) for id, day in days.items()}
-    habits = Habits(rules, given.values())
-    minutes, likeliest, reviewed = run_program(rng, rules, days)
-    for id, day in given.items():
-        try:
-            check_day(rules, habits, day, minutes[id], likeliest[id], reviewed[id])
-        except Exception:
-            print(f"The program and the model differ on diary {id} of survey {seed}")
-            raise
+    check_survey(seed, rng, rules, days, period=None)
+    check_survey(seed, rng, rules, days, period=rng.choice([10, 30, 120, 480, 1440]))
