@@ -1,25 +1,52 @@
 // Reads the diaries, from a CSV file that has a row for each slot or run of slots.
 import csv
+import unicode
 import ./day { Day, Slot, slots_per_day }
 import ./rules { Rules }
 
-pub data Diary { id: Text, slots: Day }
+// Unless a column gives the groups, every diary's is empty.
+pub data Diary { id: Text, slots: Day, group: Text = "" }
 pub data DiaryError { message: Text }
 
-// Where each column that's used is in a row, and how many cells a row has.
-type Columns { diary: Size, start: Size, end: Size, activity: Size, place: Size, count: Size }
+// A column that the analyst names, which says something about a whole diary.
+pub type ExtraColumn = Text
+  where not is_standard(it), "can't be diary, start, end, activity or place"
 
-// A diary that's being read. A slot that no row has covered yet is none.
-type Draft = List<Slot?>
+pub data ExtraColumns { group: ExtraColumn? = none }
+
+fn is_standard(heading: Str) -> Bool {
+  ["diary", "start", "end", "activity", "place"].any(name => name == column_key(heading))
+}
+
+// Headings match in any case.
+fn column_key(heading: Str) -> Text { unicode.lower(heading.trim()) }
+
+// Where each column that's used is in a row, and how many cells a row has.
+type Columns {
+  diary: Size,
+  start: Size,
+  end: Size,
+  activity: Size,
+  place: Size,
+  group: Size?,
+  count: Size,
+}
+
+// A diary that's being read. Whatever no row has given yet is none.
+type Draft { slots: List<Slot?>, group: Text? = none }
 
 // Returns the diaries in the order of their first rows.
-pub fn read_diaries(source: [u8], rules: Rules) -> List<Diary> fails DiaryError {
+pub fn read_diaries(
+  source: [u8],
+  rules: Rules,
+  extra: ExtraColumns = ExtraColumns {},
+) -> List<Diary> fails DiaryError {
   text = source.utf8() else fail not_utf8(source)
   var drafts = Map<Text, Draft>()
   {
     // `csv.named_reader` would refuse a repeated name, even among the columns that are ignored.
     var reader = csv.reader(text, ',')
-    columns = read_header(edit reader)
+    columns = read_header(edit reader, extra)
     while reader.next() {
       if reader.row.size != columns.count {
         fail csv.ParseError { line: reader.line, kind: :wrong_cell_count }
@@ -35,10 +62,16 @@ pub fn read_diaries(source: [u8], rules: Rules) -> List<Diary> fails DiaryError 
 
   var diaries = List<Diary>()
   for id, draft in take drafts {
-    diaries.push(Diary { id, slots: draft.map(slot => slot else :blank) })
+    if extra.group is some(column) and draft.group is none { fail no_value(id, column) }
+    slots = draft.slots.map(slot => slot else :blank)
+    diaries.push(Diary { id, slots, group: draft.group else "" })
   }
 
   diaries
+}
+
+fn no_value(id: Str, column: Str) -> DiaryError {
+  DiaryError { message: "\"{id}\" has no row with a value in the column \"{column}\"" }
 }
 
 fn not_utf8(source: [u8]) -> DiaryError {
@@ -47,24 +80,24 @@ fn not_utf8(source: [u8]) -> DiaryError {
   DiaryError { message: "line {good_lines + 1}: it isn't UTF-8 text" }
 }
 
-fn read_header(edit reader: csv.Reader) -> Columns {
-  names = if reader.next() { reader.row.map(name => name.trim().lower_ascii()) } else { [] }
+fn read_header(edit reader: csv.Reader, extra: ExtraColumns) -> Columns {
+  names = if reader.next() { reader.row.map(name => column_key(name)) } else { [] }
   Columns {
     diary: find_column(names, "diary", reader.line),
     start: find_column(names, "start", reader.line),
     end: find_column(names, "end", reader.line),
     activity: find_column(names, "activity", reader.line),
     place: find_column(names, "place", reader.line),
+    group: extra.group.map(name => find_column(names, name, reader.line)),
     count: names.size,
   }
 }
 
 fn find_column(names: [Text], wanted: Str, line: Size) -> Size {
-  if names.count(name => name == wanted) > 1 {
-    fail csv.ParseError { line, kind: :duplicate_column }
-  }
+  key = column_key(wanted)
+  if names.count(name => name == key) > 1 { fail csv.ParseError { line, kind: :duplicate_column } }
 
-  names.find_where(name => name == wanted)
+  names.find_where(name => name == key)
     else fail DiaryError { message: "there's no column named \"{wanted}\"" }
 }
 
@@ -81,13 +114,23 @@ fn add_row(edit drafts: Map<Text, Draft>, row: [Text], columns: Columns, rules: 
   }
 
   slot = read_slot(row[columns.activity].trim(), row[columns.place].trim(), rules)
-  edit draft = drafts.get_or_insert_by(id, () => List<Slot?>.filled(slots_per_day, none))
+  edit draft = drafts.get_or_insert_by(id, () => Draft { slots: List.filled(slots_per_day, none) })
   for time in start..end {
-    if draft[time] is not none {
+    if draft.slots[time] is not none {
       fail DiaryError { message: "\"{id}\" already has a row for {rules.clock.show(time)}" }
     }
 
-    draft[time] = slot
+    draft.slots[time] = slot
+  }
+
+  if columns.group is some(column) { draft.add_group(id, row[column].trim()) }
+}
+
+fn Draft.add_group(edit self, id: Str, cell: Str) {
+  if cell.is_empty() { return }
+  if @group is none { @group = cell }
+  if @group is some(earlier) and earlier != cell {
+    fail DiaryError { message: "\"{id}\" is in both the groups \"{earlier}\" and \"{cell}\"" }
   }
 }
 

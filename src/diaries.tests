@@ -85,3 +85,35 @@ test "mistakes in the diaries are named" {
     message: `there's no column named "place"`,
   }
 }
+
+fn read_groups(rows: Str) -> Text {
+  text = "diary,start,end,activity,place, Kön\n{rows}"
+  diaries = read_diaries(text, example_rules(), ExtraColumns { group: "KÖN " }) catch e {
+    return e.message
+  }
+
+  diaries.map(diary => "{diary.id}={diary.group}").join(" ")
+}
+
+test "any of a diary's rows may give its group, even a blank one" {
+  rows = "a,04:00,05:00,eat,home, \nb,04:00,05:00,,,X\na,05:00,06:00,,, x\na,06:00,07:00,,,x \n"
+  expect read_groups(rows) == "a=x b=X"
+}
+
+test "a missing or conflicting group names its diary" {
+  expect read_groups("a,04:00,05:00,,,x\nb,04:00,05:00,,, \n")
+    == `"b" has no row with a value in the column "KÖN "`
+  expect read_groups("a,04:00,05:00,,,x\na,05:00,06:00,,,\na,06:00,07:00,,,X\n")
+    == `line 4: "a" is in both the groups "x" and "X"`
+}
+
+test "a column that's named has to be there once" {
+  (header, extra) = ("diary,start,end,activity,place", ExtraColumns { group: "Kind" })
+  expect read_diaries(header, example_rules(), extra) fails DiaryError {
+    message: `there's no column named "Kind"`,
+  }
+
+  expect read_diaries("{header},kind,KIND", example_rules(), extra) fails DiaryError {
+    message: "two columns have the same name, on line 1",
+  }
+}
