@@ -162,6 +162,17 @@ pub fn Habits.by_period(self, diaries: [Diary], minutes: PeriodMinutes) -> Habit
   Habits { ..self, periods: counts.periods.map(seen => @periods[0].learned_again(seen)) }
 }
 
+// Learns every chance again, from one group's diaries.
+pub fn Habits.for_group(self, diaries: [Diary]) -> Habits {
+  counts = Counts.of(diaries, @kinds, @periods.size)
+  Habits {
+    ..self,
+    openings: chances_learned_again(@openings, counts.openings),
+    opening_lengths: lengths_learned_again(@opening_lengths, counts.opening_lengths),
+    periods: List.filled_by(@periods.size, at => @periods[at].learned_again(counts.periods[at])),
+  }
+}
+
 fn Period.learned_again(self, seen: PeriodCounts) -> Period {
   var successions = copy @successions
   for kind, followers in seen.successions {

@@ -110,7 +110,13 @@ test "under any rules and complete diaries, the chances of what comes next add u
   })
 
   all_day = Habits.learn(random_world(edit rng).rules(), diaries)
-  for habits in [all_day, all_day.by_period(diaries, 60)] {
+  by_period = all_day.by_period(diaries, 60)
+  for habits in [
+    all_day,
+    by_period,
+    all_day.for_group(diaries[..1]),
+    by_period.for_group(diaries[1..]),
+  ] {
     expect is_near(total_chance(habits.openings), 1.0)
     for period in habits.periods {
       for chances in period.successions { expect is_near(total_chance(chances.value), 1.0) }
@@ -195,4 +201,25 @@ test "one period is learned again too, and not from a diary with a gap" {
   (meal, bed) = (Doing.at(eat, home), Doing.at(sleep, home))
   wider = learn_from(["ses"]).chance_of(meal, bed)
   expect is_near(learn_by_period(["ses", "ses.s"], 1440).chance_of(meal, bed), (1.0 + wider) / 2.0)
+}
+
+test "a group learns its first episode again, leaning on the survey's, worked out by hand" {
+  survey = learn_from(["ses", "sses", "els"])
+  group = survey.for_group(diaries_of(["ses", "els"]))
+  expect is_near(chance(group.openings[0]), (1.0 + chance(survey.openings[0])) / 3.0)
+  wider = chance(survey.opening_lengths[sleep].exactly[1])
+  expect is_near(chance(group.opening_lengths[sleep].exactly[1]), wider / 2.0)
+}
+
+test "a group's period leans on the survey's same period, worked out by hand" {
+  (meal, bed) = (Doing.at(eat, home), Doing.at(sleep, home))
+  survey = learn_by_period(["ses", "sel", "seees"], 30)
+  group = survey.for_group(diaries_of(["ses"]))
+  expect is_near(group.chance_of(meal, bed, 10), (1.0 + survey.chance_of(meal, bed, 10)) / 2.0)
+  expect group.chance_of(meal, bed, 11) == survey.chance_of(meal, bed, 11)
+}
+
+test "a group with no complete diary has the survey's chances" {
+  survey = learn_by_period(["ses", "s.ls"], 120)
+  expect survey.for_group(diaries_of(["s.ls"])) == survey
 }

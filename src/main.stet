@@ -1,5 +1,4 @@
 // daygaps RULES DIARIES OUT
-import big { Integer }
 import cli
 import file_changes
 import file_details
@@ -7,13 +6,12 @@ import io
 import parallel
 import system
 import ./certainty { with_certain_places }
-import ./completion { Completion, complete }
 import ./day { PeriodMinutes, is_complete }
-import ./diaries { Diary, read_diaries }
+import ./diaries { Diary, ExtraColumn, ExtraColumns, read_diaries }
 import ./gaps { count_gaps }
-import ./means { Member, weighted_means }
+import ./groups { complete_all, complete_by_group, find_groups, whole_survey }
 import ./model { Model }
-import ./reports { GroupMeans, Report, Results }
+import ./reports { Report, Results }
 import ./rules { Rules }
 
 // Weighs every way to fill the gaps in time use diaries.
@@ -22,10 +20,16 @@ data Options {
   diaries: cli.File,  // CSV, with the columns diary, start, end, activity and place
   out: cli.File,  // the folder for minutes.csv, likeliest.csv, review.csv and means.csv
   period: PeriodMinutes?,  // learn each period of the day by itself. 120 is recommended
+  // the column of groups, each of which is learned by itself and has its own means
+  by: ExtraColumn?,
 }
 
 Options is cli.Cli {
-  rules as "RULES", diaries as "DIARIES", out as "OUT", period as "--period MINUTES"
+  rules as "RULES",
+  diaries as "DIARIES",
+  out as "OUT",
+  period as "--period MINUTES",
+  by as "--by COLUMN"
 }
 
 // The ways that a run can fail. Each one holds the message for the user.
@@ -36,9 +40,11 @@ fn load_rules(file: cli.File) -> Rules {
   Rules.parse(source) catch e { fail Failure.bad_input("{file.text()}: {e.message}") }
 }
 
-fn load_diaries(file: cli.File, rules: Rules) -> List<Diary> {
+fn load_diaries(file: cli.File, rules: Rules, extra: ExtraColumns) -> List<Diary> {
   source = io.read(file.path()) catch e { fail Failure.cant_start("{e}") }
-  read_diaries(source, rules) catch e { fail Failure.bad_input("{file.text()}: {e.message}") }
+  read_diaries(source, rules, extra) catch e {
+    fail Failure.bad_input("{file.text()}: {e.message}")
+  }
 }
 
 fn refuse_to_replace_inputs(options: Options) {
@@ -110,18 +116,9 @@ fn warn_of_broken_rules(rules: Rules, diaries: [Diary]) {
   Log.line("daygaps: recorded slots break the rules in {count}, and are kept. The first is {first}")
 }
 
-fn survey_means(rules: Rules, completions: [Completion]) -> GroupMeans {
-  members = completions.map(each => Member { weight: Integer.from_int(1), minutes: each.minutes })
-  GroupMeans {
-    name: "",
-    diaries: members.size,
-    means: weighted_means(members, rules.activities.size),
-  }
-}
-
 fn run(options: Options) {
   rules = load_rules(options.rules)
-  recorded = load_diaries(options.diaries, rules)
+  recorded = load_diaries(options.diaries, rules, ExtraColumns { group: options.by })
   refuse_to_replace_inputs(options) catch io.Error(e) { fail Failure.cant_start("{e}") }
 
   // From here on a certain place counts as recorded. Only the reports tell the two apart.
@@ -131,11 +128,20 @@ fn run(options: Options) {
     fail Failure.bad_input("{options.diaries.text()}: there's no complete diary to learn from")
   }
 
+  groups = if options.by is none { [] } else { find_groups(diaries) }
   warn_of_broken_rules(rules, diaries)
   model = Model.learn(rules, diaries, options.period)
-  completions = parallel.map(diaries, diary => complete(model, diary.slots))
-  groups = [survey_means(rules, completions)]
-  results = Results { diaries: recorded, completions, groups }
+  completions = if options.by is none {
+    complete_all(model, diaries)
+  } else {
+    complete_by_group(model, diaries, groups)
+  }
+
+  means = parallel.map([whole_survey(diaries)] + groups, group => {
+    group.means(completions, rules.activities.size)
+  })
+
+  results = Results { diaries: recorded, completions, groups: means }
   save_reports(options.out.path(), rules, results) catch e { fail Failure.cant_save("{e}") }
 
   reviews = completions.sum(completion => completion.reviews.size)
@@ -143,6 +149,10 @@ fn run(options: Options) {
   Console.print(
     "Gaps: {diaries.sum(diary => count_gaps(diary.slots))}, of which {reviews} for review"
   )
+  if options.by is not none {
+    unlearned = groups.count(group => group.count_complete(diaries) == 0)
+    Console.print("Groups: {groups.size}, of which {unlearned} with no complete diary")
+  }
 }
 
 // Prints the message on standard error, with any control characters escaped, and returns the code.

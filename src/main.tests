@@ -610,3 +610,38 @@ test "a period has to be whole slots, and divide the day" with scenarios {
     expect reports_in("out").all(report => report is none)
   })
 }
+
+const grouped_summary = evening_summary + "Groups: 3, of which 1 with no complete diary\n"
+
+// The nearest hundredth to cy's tv is 341.96, but then the day would total 1440.01.
+test "a group is filled from its own diaries, or as before if none is complete" with scenarios {
+  with_evenings(() => {
+    expect_evenings(
+      "--by kind",
+      grouped_summary,
+      "436.14 341.95 593.42 68.49",
+      "380.08 409.23 593.42 37.27",
+    )
+    rows = (read_file("out/means.csv") else "").lines()
+    expect rows.filter(row => row.contains(",,"))
+      == [",4,,5.00,0.00", "worker,2,,0.00,0.00", "retired,1,,0.00,0.00", "student,1,,20.00,0.00"]
+  })
+}
+
+test "a diary in two groups is a mistake" with scenarios {
+  with_evenings(() => {
+    row = "cy,17:30,19:00,tv,home,"
+    write_file("diaries.csv", evening_diaries.replace(row, row + "Worker"))
+    expect run_command("{command} --by kind")
+      == failure(1, `diaries.csv: line 19: "cy" is in both the groups "worker" and "Worker"`)
+    expect reports_in("out").all(report => report is none)
+  })
+}
+
+test "naming one of the five columns is a wrong command line" with scenarios {
+  with_evenings(() => {
+    result = run_command("{command} --by {each("diary", "Start", "END", "activity", "place")}")
+    expect result.exit_code == 2 and result.stderr.contains("can't be diary, start")
+    expect reports_in("out").all(report => report is none)
+  })
+}

@@ -74,3 +74,10 @@ pub fn Model.learn(rules: Rules, diaries: [Diary], period: PeriodMinutes? = none
 
   Model { rules, habits, owed: found, steps }
 }
+
+// The diaries have to be among those that this model was learned from.
+pub fn Model.for_group(self, diaries: [Diary]) -> Model {
+  claim identical(result.rules, @rules)
+
+  Model { ..self, habits: @habits.for_group(diaries) }
+}

@@ -3,7 +3,7 @@ import csv
 import ./completion { Completion }
 import ./day { PlaceId, Slot }
 import ./diaries { Diary }
-import ./means { Mean }
+import ./groups { GroupMeans }
 import ./rules { Rules }
 
 pub table Report | file_name: Str  | header: Str {
@@ -12,9 +12,6 @@ pub table Report | file_name: Str  | header: Str {
   review         | "review.csv"    | "diary,start,end,minutes,from,to,reason\n"
   means          | "means.csv"     | "group,diaries,activity,mean_minutes,filled_minutes\n"
 }
-
-// The whole survey is a group with an empty name.
-pub data GroupMeans { name: Text, diaries: Size, means: List<Mean> }
 
 // All that the reports say. The diaries are as they were recorded, and each has a completion.
 pub data Results { diaries: [Diary], completions: [Completion], groups: List<GroupMeans> }

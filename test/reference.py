@@ -206,7 +206,7 @@ def unexplained_times(rules, habits, day):
     }
 
 
-def run_program(rng, rules, days, options):
+def run_program(rng, rules, days, groups, options):
     """Returns each diary's expected minutes, its likeliest day and the times sent for review."""
     with open("small.json", "w") as file:
         json.dump({
@@ -214,12 +214,12 @@ def run_program(rng, rules, days, options):
             "travel_activities": rules.modes, "travel_minutes": rules.minutes,
         }, file)
     rows = [
-        f"{id},{clock(rules, time)},{clock(rules, time + 1)},{activity},{place}\n"
+        f"{id},{clock(rules, time)},{clock(rules, time + 1)},{activity},{place},{groups[id]}\n"
         for id, day in days.items() for time, (activity, place) in enumerate(day)
     ]
     rng.shuffle(rows)
     with open("small.csv", "w") as file:
-        file.writelines(["diary,start,end,activity,place\n"] + rows)
+        file.writelines(["diary,start,end,activity,place,group\n"] + rows)
     command = [os.environ["PROGRAM"], "small.json", "small.csv", "small", *options]
     result = subprocess.run(command, capture_output=True)
     assert result.returncode == 0, result
@@ -259,17 +259,24 @@ def check_day(rules, habits, day, minutes, likeliest, reviewed):
         assert abs(minutes[activity] - expected[activity]) < 0.01, (activity, minutes, expected)
 
 
-def check_survey(seed, rng, rules, days, period):
+def check_survey(seed, rng, rules, days, period, has_groups):
     given = {id: with_certain_places(rules, day) for id, day in days.items()}
     habits, options = Habits(rules, given.values()), []
     if period:
         later_episodes = [each for each in episodes_of(rules, given.values()) if each.began > 0]
         habits = LearnedAgain(habits, later_episodes, period)
         options += ["--period", str(period)]
-    minutes, likeliest, reviewed = run_program(rng, rules, days, options)
+    groups = {id: rng.choice(["a", "a", "A", "b"]) for id in days}
+    if has_groups:
+        options += ["--by", "group"]
+    minutes, likeliest, reviewed = run_program(rng, rules, days, groups, options)
     for id, day in given.items():
+        own = habits
+        if has_groups:
+            alike = [given[other] for other in given if groups[other] == groups[id]]
+            own = LearnedAgain(habits, episodes_of(rules, alike), period or 1440)
         try:
-            check_day(rules, habits, day, minutes[id], likeliest[id], reviewed[id])
+            check_day(rules, own, day, minutes[id], likeliest[id], reviewed[id])
         except Exception:
             print(f"The program and the model differ on diary {id} of survey {seed} with {options}")
             raise
@@ -283,5 +290,6 @@ for seed in range(int(sys.argv[1]) if len(sys.argv) > 1 else 30):
         for n in range(8)
     }
     days["placeless"] = [(activity, "") for activity, _ in make_day(rng, rules, rng.randint(0, 1))]
-    check_survey(seed, rng, rules, days, period=None)
-    check_survey(seed, rng, rules, days, period=rng.choice([10, 30, 120, 480, 1440]))
+    check_survey(seed, rng, rules, days, period=None, has_groups=False)
+    period = rng.choice([10, 30, 120, 480, 1440])
+    check_survey(seed, rng, rules, days, *[(period, False), (None, True), (period, True)][seed % 3])

@@ -1,0 +1,63 @@
+// The groups of diaries that are filled from their own habits, and that have their own means.
+import big { Integer }
+import parallel
+import ./completion { Completion, complete }
+import ./day { is_complete }
+import ./diaries { Diary }
+import ./means { Mean, Member, weighted_means }
+import ./model { Model }
+
+// `positions` are those of its diaries in the survey.
+pub data Group { name: Text, positions: List<Size> }
+
+pub data GroupMeans { name: Text, diaries: Size, means: List<Mean> }
+
+pub fn whole_survey(diaries: [Diary]) -> Group {
+  Group { name: "", positions: List.filled_by(diaries.size, position => position) }
+}
+
+// Returns the groups in the order of their first diaries.
+pub fn find_groups(diaries: [Diary]) -> List<Group> {
+  whole_survey(diaries).positions
+    .group_by(position => copy diaries[position].group)
+    .map((name, positions) => Group { name, positions })
+}
+
+pub fn Group.count_complete(self, diaries: [Diary]) -> Size {
+  @positions.count(position => is_complete(diaries[position].slots))
+}
+
+// Returns a completion for each diary, in the survey's order. A group's chances can be large, so
+// they're only kept while its diaries are filled.
+pub fn complete_by_group(model: Model, diaries: [Diary], groups: [Group]) -> List<Completion> {
+  by_group = parallel.map(groups, group => {
+    members = group.positions.map(position => diaries[position])
+    if 0 < group.count_complete(diaries) < members.size {
+      complete_all(model.for_group(members), members)
+    } else {
+      complete_all(model, members)  // There's nothing to learn from, or nothing to fill.
+    }
+  })
+
+  var completions = List<Completion?>.filled(diaries.size, none)
+  for number, of_group in take by_group {
+    for member, completion in take of_group {
+      completions[groups[number].positions[member]] = completion
+    }
+  }
+
+  List.filled_by(diaries.size, at => completions[at].take() else panic("every diary has a group"))
+}
+
+pub fn complete_all(model: Model, diaries: [Diary]) -> List<Completion> {
+  parallel.map(diaries, diary => complete(model, diary.slots))
+}
+
+pub fn Group.means(self, completions: [Completion], activities: Size) -> GroupMeans {
+  members = @positions.map(position => Member {
+    weight: Integer.from_int(1),
+    minutes: completions[position].minutes,
+  })
+
+  GroupMeans { name: @name, diaries: members.size, means: weighted_means(members, activities) }
+}
