@@ -3,16 +3,17 @@ import csv
 import unicode
 import ./day { Day, Slot, slots_per_day }
 import ./rules { Rules }
+import ./survey_weight { SurveyWeight, max_survey_weight }
 
 // Unless a column gives the groups, every diary's is empty.
-pub data Diary { id: Text, slots: Day, group: Text = "" }
+pub data Diary { id: Text, slots: Day, group: Text = "", weight: SurveyWeight = SurveyWeight.one() }
 pub data DiaryError { message: Text }
 
 // A column that the analyst names, which says something about a whole diary.
 pub type ExtraColumn = Text
   where not is_standard(it), "can't be diary, start, end, activity or place"
 
-pub data ExtraColumns { group: ExtraColumn? = none }
+pub data ExtraColumns { group: ExtraColumn? = none, weight: ExtraColumn? = none }
 
 fn is_standard(heading: Str) -> Bool {
   ["diary", "start", "end", "activity", "place"].any(name => name == column_key(heading))
@@ -29,11 +30,12 @@ type Columns {
   activity: Size,
   place: Size,
   group: Size?,
+  weight: Size?,
   count: Size,
 }
 
 // A diary that's being read. Whatever no row has given yet is none.
-type Draft { slots: List<Slot?>, group: Text? = none }
+type Draft { slots: List<Slot?>, group: Text? = none, weight: SurveyWeight? = none }
 
 // Returns the diaries in the order of their first rows.
 pub fn read_diaries(
@@ -63,8 +65,13 @@ pub fn read_diaries(
   var diaries = List<Diary>()
   for id, draft in take drafts {
     if extra.group is some(column) and draft.group is none { fail no_value(id, column) }
-    slots = draft.slots.map(slot => slot else :blank)
-    diaries.push(Diary { id, slots, group: draft.group else "" })
+    if extra.weight is some(column) and draft.weight is none { fail no_value(id, column) }
+    diaries.push(Diary {
+      id,
+      slots: draft.slots.map(slot => slot else :blank),
+      group: draft.group else "",
+      weight: draft.weight else SurveyWeight.one(),
+    })
   }
 
   diaries
@@ -89,6 +96,7 @@ fn read_header(edit reader: csv.Reader, extra: ExtraColumns) -> Columns {
     activity: find_column(names, "activity", reader.line),
     place: find_column(names, "place", reader.line),
     group: extra.group.map(name => find_column(names, name, reader.line)),
+    weight: extra.weight.map(name => find_column(names, name, reader.line)),
     count: names.size,
   }
 }
@@ -124,6 +132,7 @@ fn add_row(edit drafts: Map<Text, Draft>, row: [Text], columns: Columns, rules: 
   }
 
   if columns.group is some(column) { draft.add_group(id, row[column].trim()) }
+  if columns.weight is some(column) { draft.add_weight(id, row[column].trim()) }
 }
 
 fn Draft.add_group(edit self, id: Str, cell: Str) {
@@ -132,6 +141,22 @@ fn Draft.add_group(edit self, id: Str, cell: Str) {
   if @group is some(earlier) and earlier != cell {
     fail DiaryError { message: "\"{id}\" is in both the groups \"{earlier}\" and \"{cell}\"" }
   }
+}
+
+fn Draft.add_weight(edit self, id: Str, cell: Str) {
+  if cell.is_empty() { return }
+  weight = SurveyWeight.parse(cell) else fail DiaryError {
+    message: "\"{id}\" has the weight \"{cell}\", and not one from 0 to {max_survey_weight}, "
+      + "such as 0.75",
+  }
+
+  if @weight is some(earlier) and earlier != weight {
+    fail DiaryError {
+      message: "\"{id}\" has the weight \"{cell}\", but an earlier row has another",
+    }
+  }
+
+  @weight = weight
 }
 
 fn bad_time(text: Str) -> DiaryError {

@@ -117,3 +117,27 @@ test "a column that's named has to be there once" {
     message: "two columns have the same name, on line 1",
   }
 }
+
+fn read_weights(cells: [Str]) -> List<Diary> {
+  var text = "diary,start,end,activity,place,WT\n"
+  for hour, cell in cells { text.add("a,1{hour}:00,1{hour}:10,,,{cell}\n") }
+  read_diaries(text, example_rules(), ExtraColumns { weight: "wt" })
+}
+
+test "a diary's weights agree as numbers, and some may be empty" {
+  expect read_weights(["", " 2 ", "2.0", " "])[0].weight == SurveyWeight.parse("2")
+}
+
+test "a missing, conflicting or bad weight names its diary" {
+  expect read_weights(["", " "]) fails DiaryError {
+    message: `"a" has no row with a value in the column "wt"`,
+  }
+
+  expect read_weights(["0", "", "0.01"]) fails DiaryError {
+    message: `line 4: "a" has the weight "0.01", but an earlier row has another`,
+  }
+
+  expect read_weights(["2", "-2"]) fails DiaryError {
+    message: `line 3: "a" has the weight "-2", and not one from 0 to 1000000000000, such as 0.75`,
+  }
+}

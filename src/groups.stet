@@ -1,11 +1,11 @@
 // The groups of diaries that are filled from their own habits, and that have their own means.
-import big { Integer }
 import parallel
 import ./completion { Completion, complete }
 import ./day { is_complete }
 import ./diaries { Diary }
 import ./means { Mean, Member, weighted_means }
 import ./model { Model }
+import ./survey_weight { as_whole_numbers }
 
 // `positions` are those of its diaries in the survey.
 pub data Group { name: Text, positions: List<Size> }
@@ -25,6 +25,10 @@ pub fn find_groups(diaries: [Diary]) -> List<Group> {
 
 pub fn Group.count_complete(self, diaries: [Diary]) -> Size {
   @positions.count(position => is_complete(diaries[position].slots))
+}
+
+pub fn Group.weighs_nothing(self, diaries: [Diary]) -> Bool {
+  @positions.all(position => diaries[position].weight.is_zero())
 }
 
 // Returns a completion for each diary, in the survey's order. A group's chances can be large, so
@@ -53,10 +57,16 @@ pub fn complete_all(model: Model, diaries: [Diary]) -> List<Completion> {
   parallel.map(diaries, diary => complete(model, diary.slots))
 }
 
-pub fn Group.means(self, completions: [Completion], activities: Size) -> GroupMeans {
-  members = @positions.map(position => Member {
-    weight: Integer.from_int(1),
-    minutes: completions[position].minutes,
+pub fn Group.means(
+  self,
+  diaries: [Diary],
+  completions: [Completion],
+  activities: Size,
+) -> GroupMeans {
+  weights = as_whole_numbers(@positions.map(position => diaries[position].weight))
+  members = List.filled_by(weights.size, member => Member {
+    weight: weights[member],
+    minutes: completions[@positions[member]].minutes,
   })
 
   GroupMeans { name: @name, diaries: members.size, means: weighted_means(members, activities) }

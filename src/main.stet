@@ -9,7 +9,7 @@ import ./certainty { with_certain_places }
 import ./day { PeriodMinutes, is_complete }
 import ./diaries { Diary, ExtraColumn, ExtraColumns, read_diaries }
 import ./gaps { count_gaps }
-import ./groups { complete_all, complete_by_group, find_groups, whole_survey }
+import ./groups { Group, complete_all, complete_by_group, find_groups, whole_survey }
 import ./model { Model }
 import ./reports { Report, Results }
 import ./rules { Rules }
@@ -19,9 +19,9 @@ data Options {
   rules: cli.File,  // JSON: where each activity can happen, and which changes of place need travel
   diaries: cli.File,  // CSV, with the columns diary, start, end, activity and place
   out: cli.File,  // the folder for minutes.csv, likeliest.csv, review.csv and means.csv
-  period: PeriodMinutes?,  // learn each period of the day by itself. 120 is recommended
-  // the column of groups, each of which is learned by itself and has its own means
-  by: ExtraColumn?,
+  period: PeriodMinutes?,  // give each period of the day its own habits. 120 is recommended
+  by: ExtraColumn?,  // the column of groups, each of which has its own habits and means
+  weight: ExtraColumn?,  // the column of survey weights, for means.csv
 }
 
 Options is cli.Cli {
@@ -29,7 +29,8 @@ Options is cli.Cli {
   diaries as "DIARIES",
   out as "OUT",
   period as "--period MINUTES",
-  by as "--by COLUMN"
+  by as "--by COLUMN",
+  weight as "--weight COLUMN"
 }
 
 // The ways that a run can fail. Each one holds the message for the user.
@@ -54,6 +55,17 @@ fn refuse_to_replace_inputs(options: Options) {
         fail Failure.cant_start("{input.text()} would be replaced by the output")
       }
     }
+  }
+}
+
+// There would be no mean.
+fn refuse_zero_weights(file: cli.File, diaries: [Diary], groups: [Group]) {
+  if groups.first_where(group => group.weighs_nothing(diaries)) is some(group) {
+    fail Failure.bad_input("{file.text()}: the weights in the group \"{group.name}\" are all zero")
+  }
+
+  if whole_survey(diaries).weighs_nothing(diaries) {
+    fail Failure.bad_input("{file.text()}: the survey's weights are all zero")
   }
 }
 
@@ -118,7 +130,8 @@ fn warn_of_broken_rules(rules: Rules, diaries: [Diary]) {
 
 fn run(options: Options) {
   rules = load_rules(options.rules)
-  recorded = load_diaries(options.diaries, rules, ExtraColumns { group: options.by })
+  extra = ExtraColumns { group: options.by, weight: options.weight }
+  recorded = load_diaries(options.diaries, rules, extra)
   refuse_to_replace_inputs(options) catch io.Error(e) { fail Failure.cant_start("{e}") }
 
   // From here on a certain place counts as recorded. Only the reports tell the two apart.
@@ -129,6 +142,7 @@ fn run(options: Options) {
   }
 
   groups = if options.by is none { [] } else { find_groups(diaries) }
+  refuse_zero_weights(options.diaries, diaries, groups)
   warn_of_broken_rules(rules, diaries)
   model = Model.learn(rules, diaries, options.period)
   completions = if options.by is none {
@@ -138,7 +152,7 @@ fn run(options: Options) {
   }
 
   means = parallel.map([whole_survey(diaries)] + groups, group => {
-    group.means(completions, rules.activities.size)
+    group.means(diaries, completions, rules.activities.size)
   })
 
   results = Results { diaries: recorded, completions, groups: means }

@@ -640,8 +640,94 @@ test "a diary in two groups is a mistake" with scenarios {
 
 test "naming one of the five columns is a wrong command line" with scenarios {
   with_evenings(() => {
-    result = run_command("{command} --by {each("diary", "Start", "END", "activity", "place")}")
+    option = each("--by", "--weight")
+    result = run_command("{command} {option} {each("diary", "Start", "END", "activity", "place")}")
     expect result.exit_code == 2 and result.stderr.contains("can't be diary, start")
     expect reports_in("out").all(report => report is none)
+  })
+}
+
+const all_options = "--period 120 --by kind --weight wt"
+
+// The nearest hundredth to the workers' work is 571.47, but then their day would total 1440.01.
+test "all three options give the survey's table" with scenarios {
+  with_evenings(() => {
+    expect_evenings(
+      all_options,
+      grouped_summary,
+      "477.21 327.37 573.42 62.00",
+      "428.24 372.37 585.91 33.48",
+    )
+    expect read_file("out/means.csv") == """
+      group,diaries,activity,mean_minutes,filled_minutes
+      ,4,sleep,475.47,179.85
+      ,4,tv,368.19,185.69
+      ,4,work,542.97,3.60
+      ,4,bus,43.37,2.12
+      ,4,,10.00,0.00
+      worker,2,sleep,513.09,127.38
+      worker,2,tv,294.59,101.73
+      worker,2,work,571.46,1.47
+      worker,2,bus,60.86,0.86
+      worker,2,,0.00,0.00
+      retired,1,sleep,590.00,0.00
+      retired,1,tv,850.00,0.00
+      retired,1,work,0.00,0.00
+      retired,1,bus,0.00,0.00
+      retired,1,,0.00,0.00
+      student,1,sleep,428.24,248.24
+      student,1,tv,372.37,282.37
+      student,1,work,585.91,5.91
+      student,1,bus,33.48,3.48
+      student,1,,20.00,0.00
+
+      """
+  })
+}
+
+test "weights change only means.csv, and a diary that weighs 0 is still learned from"
+    with scenarios {
+  with_evenings(() => {
+    write_file("diaries.csv", evening_diaries.replace("retired,0.5", "retired,0"))
+    _ = run_command("rules.json diaries.csv plain")
+    expect run_command("{command} --weight wt") == CommandResult { stdout: evening_summary }
+    (plain, weighted) = (reports_in("plain"), reports_in("out"))
+    for report in Report.all {
+      expect (plain[Int(report)] == weighted[Int(report)]) == (report is not :means)
+    }
+  })
+}
+
+test "a diary with no weight, and a group or a survey that weighs nothing, are mistakes"
+    with scenarios {
+  with_evenings(() => {
+    write_file("diaries.csv", evening_diaries.replace("worker,1.5", "worker,"))
+    expect run_command("{command} --weight wt")
+      == failure(1, `diaries.csv: "cy" has no row with a value in the column "wt"`)
+    write_file("diaries.csv", evening_diaries.replace("retired,0.5", "retired,0"))
+    expect run_command("{command} --by kind --weight wt")
+      == failure(1, `diaries.csv: the weights in the group "retired" are all zero`)
+    write_file("diaries.csv", "diary,start,end,activity,place,wt\na,04:00,04:00,tv,home,0.0\n")
+    expect run_command("{command} --weight wt")
+      == failure(1, "diaries.csv: the survey's weights are all zero")
+    expect reports_in("out").all(report => report is none)
+  })
+}
+
+test "whatever byte changes in diaries with groups and weights, they're used or it's a mistake" (
+  at: Size,
+  byte: u8,
+) with scenarios {
+  set_time_limit(120s)
+  with_evenings(() => {
+    var contents = copy evening_diaries.bytes
+    contents[at % contents.size] = byte
+    write_file("diaries.csv", contents)
+    result = run_command("{command} {all_options}")
+    if result.exit_code != 0 {
+      expect result.exit_code == 1 and result.stderr.starts_with("daygaps: ")
+    }
+
+    expect (read_file("out/means.csv") is not none) == (result.exit_code == 0)
   })
 }

@@ -8,6 +8,7 @@ list. Usage: reference.py [SURVEYS]
 import csv, functools, itertools, json, os, random, subprocess, sys
 from collections import Counter, defaultdict, namedtuple
 from decimal import Decimal  # A day's weight can be too small for a float.
+from fractions import Fraction
 
 # A slot is an activity and a place, and either may be "".
 # `minutes[origin][destination]` is the travel that's required.
@@ -206,7 +207,12 @@ def unexplained_times(rules, habits, day):
     }
 
 
-def run_program(rng, rules, days, groups, options):
+def read(name):
+    with open(f"small/{name}", newline="") as file:
+        return list(csv.DictReader(file))
+
+
+def run_program(rng, rules, days, groups, weights, options):
     """Returns each diary's expected minutes, its likeliest day and the times sent for review."""
     with open("small.json", "w") as file:
         json.dump({
@@ -214,19 +220,16 @@ def run_program(rng, rules, days, groups, options):
             "travel_activities": rules.modes, "travel_minutes": rules.minutes,
         }, file)
     rows = [
-        f"{id},{clock(rules, time)},{clock(rules, time + 1)},{activity},{place},{groups[id]}\n"
+        f"{id},{clock(rules, time)},{clock(rules, time + 1)},{activity},{place},"
+        f"{groups[id]},{weights[id]}\n"
         for id, day in days.items() for time, (activity, place) in enumerate(day)
     ]
     rng.shuffle(rows)
     with open("small.csv", "w") as file:
-        file.writelines(["diary,start,end,activity,place,group\n"] + rows)
+        file.writelines(["diary,start,end,activity,place,group,weight\n"] + rows)
     command = [os.environ["PROGRAM"], "small.json", "small.csv", "small", *options]
     result = subprocess.run(command, capture_output=True)
     assert result.returncode == 0, result
-
-    def read(name):
-        with open(f"small/{name}", newline="") as file:
-            return list(csv.DictReader(file))
 
     time_at = {clock(rules, time): time for time in range(144)}
     times_of = lambda row: range(time_at[row["start"]], time_at[row["end"]] or 144)
@@ -259,6 +262,31 @@ def check_day(rules, habits, day, minutes, likeliest, reviewed):
         assert abs(minutes[activity] - expected[activity]) < 0.01, (activity, minutes, expected)
 
 
+def check_means(rules, groups, weights):
+    """Compares means.csv with the exact means of minutes.csv."""
+    members, expected, filled = defaultdict(set), defaultdict(Fraction), defaultdict(Fraction)
+    for row in read("minutes.csv"):
+        id, own = row["diary"], Fraction(row["expected_minutes"])
+        for group in ["", groups[id]] if groups else [""]:
+            members[group].add(id)
+            expected[group, row["activity"]] += weights[id] * own
+            if row["activity"]:
+                filled[group, row["activity"]] += weights[id] * (own - int(row["recorded_minutes"]))
+    rows, activities = read("means.csv"), [*rules.activities, *rules.modes, ""]
+    assert [(row["group"], int(row["diaries"]), row["activity"]) for row in rows] == [
+        (group, len(ids), activity) for group, ids in members.items() for activity in activities
+    ]
+    totals = Counter()
+    for row in rows:
+        key = row["group"], row["activity"]
+        whole = sum(weights[id] for id in members[row["group"]])
+        mean, shown = Fraction(row["mean_minutes"]), Fraction(row["filled_minutes"])
+        totals[row["group"]] += mean
+        assert abs(mean - expected[key] / whole) < Fraction(1, 100), row
+        assert shown <= mean and abs(shown - min(filled[key] / whole, mean)) <= Fraction(1, 200), row
+    assert set(totals.values()) == {1440}
+
+
 def check_survey(seed, rng, rules, days, period, has_groups):
     given = {id: with_certain_places(rules, day) for id, day in days.items()}
     habits, options = Habits(rules, given.values()), []
@@ -269,7 +297,13 @@ def check_survey(seed, rng, rules, days, period, has_groups):
     groups = {id: rng.choice(["a", "a", "A", "b"]) for id in days}
     if has_groups:
         options += ["--by", "group"]
-    minutes, likeliest, reviewed = run_program(rng, rules, days, groups, options)
+    weights = {id: "1" for id in days}
+    if options:
+        options += ["--weight", "weight"]
+        choices = ["1", "2.50", f"{rng.uniform(1, 9):.15f}", "1000000000000", "0." + "0" * 400 + "7"]
+        weights = {id: rng.choice(rng.choice([choices[:3], choices])) for id in days}
+    minutes, likeliest, reviewed = run_program(rng, rules, days, groups, weights, options)
+    check_means(rules, groups if has_groups else None, {id: Fraction(weights[id]) for id in days})
     for id, day in given.items():
         own = habits
         if has_groups:
