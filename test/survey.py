@@ -2,7 +2,8 @@
 """Runs the built program, $PROGRAM, on a made-up survey with known days, some partly blanked.
 
 It checks the written files against the rules, and that the expected minutes recover the hidden
-ones. Usage: survey.py [DIARIES [ACTIVITIES]]
+ones. Then it runs it with all three options, and checks the reviews and the means.
+Usage: survey.py [DIARIES [ACTIVITIES]]
 """
 import collections, csv, decimal, json, os, random, subprocess, sys, time
 
@@ -59,6 +60,8 @@ recorded = {id: hide_parts(day) if rng.random() < 0.4 else day for id, day in tr
 recorded["d0"] = [("", "")] * 144  # The largest gap that there can be.
 too_far = [d for d in doings if d[1] == places[0]][:1] + [d for d in doings if d[1] == places[-1]][:1]
 recorded["rushed"] = [too_far[0]] * 60 + [("", "")] * 5 + [too_far[1]] * 79
+groups = {id: f"group{n % 20}" for n, id in enumerate(recorded)}
+weights = {id: decimal.Decimal(f"{rng.uniform(100, 9000):.6f}") for id in recorded}
 
 with open("rules.json", "w") as file:
     json.dump({
@@ -66,19 +69,25 @@ with open("rules.json", "w") as file:
         "travel_minutes": {a: {b: 10 * required_slots(a, b) for b in places} for a in places},
     }, file)
 with open("diaries.csv", "w") as file:
-    file.write("diary,start,end,activity,place\n")
+    file.write("diary,start,end,activity,place,group,weight\n")
     for id, day in recorded.items():
         for slot, (activity, place) in enumerate(day):
-            file.write(f"{id},{clock(slot)},{clock(slot + 1)},{activity},{place}\n")
+            file.write(f"{id},{clock(slot)},{clock(slot + 1)},{activity},{place},")
+            file.write(f"{groups[id]},{weights[id]}\n" if slot == 0 else ",\n")
 
-started = time.time()
-subprocess.run([os.environ["PROGRAM"], "rules.json", "diaries.csv", "results"], check=True)
-print(f"It took {time.time() - started:.1f} s")
 
-# Every other day was valid before parts of it were hidden, so it has a valid filling.
-reviews = [(row["diary"], row["start"], row["end"]) for row in read("review.csv")]
-assert reviews == [("rushed", "14:00", "14:50")], reviews
+def run(*options):
+    started = time.time()
+    command = [os.environ["PROGRAM"], *options, "rules.json", "diaries.csv", "results"]
+    subprocess.run(command, check=True)
+    print(f"It took {time.time() - started:.1f} s")
 
+    # Every other day was valid before parts of it were hidden, so it has a valid filling.
+    reviews = [(row["diary"], row["start"], row["end"]) for row in read("review.csv")]
+    assert reviews == [("rushed", "14:00", "14:50")], reviews
+
+
+run()
 slot_at = {clock(slot): slot for slot in range(144)}
 likeliest = collections.defaultdict(list)
 for row in read("likeliest.csv"):
@@ -115,3 +124,17 @@ assert totals == {id: 1440 for id in recorded}
 recovered = sum(min(hidden[key], imputed[key]) for key in hidden) / sum(hidden.values())
 print(f"{recovered:.0%} of the hidden minutes went to the right activity")
 assert recovered > 0.7
+
+run("--period", "120", "--by", "group", "--weight", "weight")
+sums, wholes, day_totals = collections.Counter(), collections.Counter(), collections.Counter()
+for row in read("minutes.csv"):
+    weighted = weights[row["diary"]] * decimal.Decimal(row["expected_minutes"])
+    for group in ["", groups[row["diary"]]]:
+        sums[group, row["activity"]] += weighted
+for id, weight in weights.items():
+    wholes.update({"": weight, groups[id]: weight})
+for row in read("means.csv"):
+    group, mean = row["group"], decimal.Decimal(row["mean_minutes"])
+    assert 100 * abs(mean * wholes[group] - sums[group, row["activity"]]) < wholes[group], row
+    day_totals[group] += mean
+assert day_totals == {group: 1440 for group in wholes}
