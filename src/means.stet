@@ -7,15 +7,66 @@ pub data Member { weight: Integer, minutes: read DayMinutes }
 
 pub data Mean { minutes: Minutes, filled: Minutes }
 
+// A row is an activity, or after those, the minutes that were left blank. These are in hundredths.
+spec fn expected_in(minutes: DayMinutes, row: Int) -> Int {
+  if minutes.expected.get(row) is some(own) { own.units } else { 100 * minutes.unexplained }
+}
+
+spec fn filled_in(minutes: DayMinutes, row: Int) -> Int {
+  if minutes.recorded.get(row) is some(own) { expected_in(minutes, row) - 100 * own } else { 0 }
+}
+
+// A row's true mean is one of these sums, divided by the total weight.
+spec fn expected_sum(members: [Member], row: Int) -> Int {
+  members.sum(member => member.weight.value() * expected_in(member.minutes, row))
+}
+
+spec fn filled_sum(members: [Member], row: Int) -> Int {
+  members.sum(member => member.weight.value() * filled_in(member.minutes, row))
+}
+
+spec fn total_weight(members: [Member]) -> Int { members.sum(member => member.weight.value()) }
+
+// The share is less than 1 from sum / whole.
+spec fn is_rounded(share: Int, sum: Int, whole: Int) -> Bool {
+  -whole < share * whole - sum < whole
+}
+
+// The share is the nearest whole number to sum / whole, or the limit if that's less.
+spec fn is_nearest_up_to(limit: Int, share: Int, sum: Int, whole: Int) -> Bool {
+  excess = 2 * (share * whole - sum)
+  share <= limit and excess <= whole and (excess >= -whole or share == limit)
+}
+
 // Returns a mean for each activity, and then one for the minutes that were left blank for review.
 pub fn weighted_means(members: [Member], activities: Size) -> List<Mean> {
   require every member in members { member.minutes.expected.size == activities }
   require members.all(member => member.weight.sign() >= 0)
   require members.any(member => member.weight.sign() > 0)
+  claim result.size == activities + 1
+  claim result.sum(mean => mean.minutes.units) == 100 * 24 * 60
+  claim every row, mean in result {
+    is_rounded(mean.minutes.units, expected_sum(members, row), total_weight(members))
+  }
+
+  claim every row, mean in result {
+    is_nearest_up_to(
+      mean.minutes.units,
+      mean.filled.units,
+      filled_sum(members, row),
+      total_weight(members),
+    )
+  }
 
   var whole = Integer.from_int(0)
   var expected = List.filled(activities + 1, whole), filled = List.filled(activities + 1, whole)
-  for member in members {
+  for done, member in members {
+    invariant whole.value() == total_weight(members[..done])
+    invariant expected.size == activities + 1 and filled.size == activities + 1
+    invariant expected.sum(sum => sum.value()) == 100 * 24 * 60 * whole.value()
+    invariant every row, sum in expected { sum.value() == expected_sum(members[..done], row) }
+    invariant every row, sum in filled { sum.value() == filled_sum(members[..done], row) }
+
     whole = whole.add(member.weight)
     add_weighted(edit expected, member.weight, expected_hundredths(member.minutes))
     add_weighted(edit filled, member.weight, filled_hundredths(member.minutes))
@@ -29,17 +80,41 @@ pub fn weighted_means(members: [Member], activities: Size) -> List<Mean> {
 }
 
 fn expected_hundredths(minutes: DayMinutes) -> List<Int> {
+  claim result.size == minutes.expected.size + 1 and result.sum() == 100 * 24 * 60
+  claim every row, amount in result { amount == expected_in(minutes, row) }
+
   minutes.expected.map(each => each.units) + [100 * minutes.unexplained]
 }
 
 fn filled_hundredths(minutes: DayMinutes) -> List<Int> {
+  claim result.size == minutes.expected.size + 1
+  claim every row, amount in result { amount == filled_in(minutes, row) }
+
   List.filled_by(minutes.expected.size, activity => {
     minutes.expected[activity].units - 100 * minutes.recorded[activity]
   }) + [0]
 }
 
 fn add_weighted(edit sums: List<Integer>, weight: Integer, amounts: [Int]) {
+  require amounts.size == sums.size
+  claim sums.size == amounts.size
+  claim every row, sum in sums {
+    sum.value() == (old sums)[row].value() + weight.value() * amounts[row]
+  }
+
+  claim sums.sum(sum => sum.value())
+    == (old sums).sum(sum => sum.value()) + weight.value() * amounts.sum()
+
   for row, amount in amounts {
+    invariant sums.size == amounts.size
+    invariant every other, sum in sums {
+      sum.value()
+        == (old sums)[other].value() + if other < row { weight.value() * amounts[other] } else { 0 }
+    }
+
+    invariant sums.sum(sum => sum.value())
+      == (old sums).sum(sum => sum.value()) + weight.value() * amounts[..row].sum()
+
     // Most are zero, and skipping those saves most of the time.
     if amount != 0 { sums[row] = sums[row].add(weight.mul_int(amount)) }
   }
@@ -48,15 +123,29 @@ fn add_weighted(edit sums: List<Integer>, weight: Integer, amounts: [Int]) {
 // Rounds each quotient down, and then rounds up those that lost the most until they total a day.
 // `Decimal.split_by_weights` does the same, but these sums may not fit in its Ints.
 fn divide_to_a_day(sums: [Integer], whole: Integer) -> List<Int> {
+  proved require whole.value() > 0 and sums.sum(sum => sum.value()) == 100 * 24 * 60 * whole.value()
+  claim result.size == sums.size and result.sum() == 100 * 24 * 60
+  claim every row, share in result { is_rounded(share, sums[row].value(), whole.value()) }
+
   var shares = List<Int>(), losses = List<Integer>()
-  for sum in sums {
+  for done, sum in sums {
+    invariant are_divided(sums[..done], whole, shares, losses)
+    invariant every loss in losses { loss.value() >= 0 }
+
     division = sum.div_rem_floor(whole) else panic("some weight isn't zero")
     shares.push(division.quotient.to_int() else panic("a mean is at most a day"))
     losses.push(division.remainder)
   }
 
-  for _ in shares.sum()..100 * 24 * 60 {
+  for total in shares.sum()..100 * 24 * 60 {
+    invariant are_divided(sums, whole, shares, losses) and shares.sum() == total
+
     row = find_largest(losses)
+
+    // Some of the day is still to be shared out, so this row did lose something.
+    prove losses.sum(loss => loss.value()) == (100 * 24 * 60 - total) * whole.value()
+    prove losses.sum(loss => loss.value()) > 0
+    prove losses[row].value() > 0
     shares[row] += 1
     losses[row] = losses[row].sub(whole)
   }
@@ -64,7 +153,23 @@ fn divide_to_a_day(sums: [Integer], whole: Integer) -> List<Int> {
   shares
 }
 
+// Each loss is what's left of a sum after its share of wholes, and is less than a whole either way.
+spec fn are_divided(sums: [Integer], whole: Integer, shares: [Int], losses: [Integer]) -> Bool {
+  shares.size == sums.size
+    and losses.size == sums.size
+    and shares.sum() * whole.value() + losses.sum(loss => loss.value())
+      == sums.sum(sum => sum.value())
+    and every row, loss in losses {
+      shares[row] * whole.value() + loss.value() == sums[row].value()
+        and -whole.value() < loss.value() < whole.value()
+    }
+}
+
 fn find_largest(numbers: [Integer]) -> Size {
+  require not numbers.is_empty()
+  claim result < numbers.size
+    and every number in numbers { number.value() <= numbers[result].value() }
+
   var largest = 0
   for position, number in numbers {
     if number.compare(numbers[largest]) > 0 { largest = position }

@@ -4,7 +4,12 @@ import ./day { Day, slot_minutes }
 pub type Minutes = Decimal(2)
 
 // `recorded` and `expected` are by activity, and the expected minutes include the recorded ones.
-pub data DayMinutes { recorded: List<Int>, expected: List<Minutes>, unexplained: Int }
+pub type DayMinutes {
+  pub readonly recorded: List<Int>,
+  pub readonly expected: List<Minutes>,
+  pub readonly unexplained: Int,
+}
+  claim totals_a_day(self) and @recorded.size == @expected.size
 
 // Shares are worked out in units this much finer than a slot, before they're rounded.
 const units_per_slot = 1e12
@@ -34,7 +39,6 @@ pub fn add_up(recorded: Day, filled: Day, expected_slots: [F64]) -> DayMinutes {
     slot.activity() is none or filled[time].activity() is not none
   }
 
-  claim totals_a_day(result)
   claim result.unexplained == 10 * filled.count(slot => slot.activity() is none)
   claim keeps_recorded_minutes(recorded, result)
   claim result.expected.size == expected_slots.size
