@@ -5,6 +5,7 @@ import ./gaps {
 }
 import ./minutes { DayMinutes, add_up, keeps_recorded_minutes, totals_a_day }
 import ./model { Model }
+import ./rules { Rules }
 import ./soundness
 import ./weighing { weigh }
 
@@ -16,10 +17,11 @@ pub fn complete(model: Model, recorded: Day) -> Completion {
   claim soundness.fills_required_travel(model.rules, recorded, result.likeliest)
   claim soundness.reviews_what_is_blank(recorded, result.likeliest, result.reviews)
   claim are_all_unfillable(model.rules, recorded, result.reviews)
+  claim has_reviews_of(model.rules, recorded, result)
   claim totals_a_day(result.minutes) and keeps_recorded_minutes(recorded, result.minutes)
   claim result.minutes.unexplained == 10 * result.likeliest.count(slot => slot.activity() is none)
 
-  (reviews, sections) = set_aside_unexplained(model, recorded)
+  (reviews, sections) = set_aside_unexplained(model.rules, recorded)
   var likeliest = copy recorded, expected_slots = List.filled(model.rules.activities.size, 0.0)
   for section in sections {
     slots = recorded[section.start..section.end]
@@ -37,10 +39,15 @@ pub fn complete(model: Model, recorded: Day) -> Completion {
   Completion { minutes: add_up(recorded, likeliest, expected_slots), likeliest, reviews }
 }
 
+// The reviews follow from the rules and the day alone, so nothing that's learned can change them.
+pub spec fn has_reviews_of(rules: Rules, recorded: Day, completion: Completion) -> Bool {
+  completion.reviews == set_aside_unexplained(rules, recorded).0
+}
+
 // Returns the gaps that have no valid filling, and the sections of the day around their stretches.
 // A section's gaps are weighed together, since one episode may reach into several of them.
-fn set_aside_unexplained(model: Model, recorded: Day) -> (List<Review>, List<Span>) {
-  claim are_all_unfillable(model.rules, recorded, result.0)
+fn set_aside_unexplained(rules: Rules, recorded: Day) -> (List<Review>, List<Span>) {
+  claim are_all_unfillable(rules, recorded, result.0)
 
   // No section stops partway through a journey, where a filling could leave out the rest of it.
   claim every section in result.1 { is_anchored(recorded, section) }
@@ -49,7 +56,7 @@ fn set_aside_unexplained(model: Model, recorded: Day) -> (List<Review>, List<Spa
   for stretch in find_stretches(recorded) {
     invariant is_cut_at_anchors(recorded, is_set_aside)
 
-    reason = obstacle(model.rules, recorded[stretch.start..stretch.end]) else continue
+    reason = obstacle(rules, recorded[stretch.start..stretch.end]) else continue
     reviews.append(reviews_in(recorded, stretch, reason))
     spec before = is_set_aside
     for time in stretch.start..stretch.end {

@@ -1,10 +1,11 @@
 // The groups of diaries that are filled from their own habits, and that have their own means.
 import parallel
-import ./completion { Completion, complete }
+import ./completion { Completion, complete, has_reviews_of }
 import ./day { is_complete }
 import ./diaries { Diary }
 import ./means { Mean, Member, weighted_means }
 import ./model { Model }
+import ./rules { Rules }
 import ./survey_weight { as_whole_numbers }
 
 // `positions` are those of its diaries in the survey.
@@ -34,26 +35,52 @@ pub fn Group.weighs_nothing(self, diaries: [Diary]) -> Bool {
 // Returns a completion for each diary, in the survey's order. A group's chances can be large, so
 // they're only kept while its diaries are filled.
 pub fn complete_by_group(model: Model, diaries: [Diary], groups: [Group]) -> List<Completion> {
-  by_group = parallel.map(groups, group => {
-    members = group.positions.map(position => diaries[position])
-    if 0 < group.count_complete(diaries) < members.size {
-      complete_all(model.for_group(members), members)
-    } else {
-      complete_all(model, members)  // There's nothing to learn from, or nothing to fill.
-    }
-  })
+  claim result.size == diaries.size
+  claim every at, completion in result {
+    has_reviews_of(model.rules, diaries[at].slots, completion)
+  }
 
+  by_group = parallel.map(groups, group => group.complete_members(model, diaries))
   var completions = List<Completion?>.filled(diaries.size, none)
   for number, of_group in take by_group {
+    invariant are_in_place(model.rules, diaries, completions)
+
     for member, completion in take of_group {
+      invariant are_in_place(model.rules, diaries, completions)
+
       completions[groups[number].positions[member]] = completion
     }
   }
 
-  List.filled_by(diaries.size, at => completions[at].take() else panic("every diary has a group"))
+  var in_order = List<Completion>()
+  for completion in take completions {
+    in_order.push(completion else panic("every diary has a group"))
+  }
+
+  in_order
+}
+
+spec fn are_in_place(rules: Rules, diaries: [Diary], completions: [Completion?]) -> Bool {
+  completions.size == diaries.size and every at, found in completions {
+    if found is some(completion) { has_reviews_of(rules, diaries[at].slots, completion) }
+  }
+}
+
+fn Group.complete_members(self, model: Model, diaries: [Diary]) -> List<Completion> {
+  members = @positions.map(position => diaries[position])
+  if 0 < @count_complete(diaries) < members.size {
+    complete_all(model.for_group(members), members)
+  } else {
+    complete_all(model, members)  // There's nothing to learn from, or nothing to fill.
+  }
 }
 
 pub fn complete_all(model: Model, diaries: [Diary]) -> List<Completion> {
+  claim result.size == diaries.size
+  claim every at, completion in result {
+    has_reviews_of(model.rules, diaries[at].slots, completion)
+  }
+
   parallel.map(diaries, diary => complete(model, diary.slots))
 }
 

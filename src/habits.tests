@@ -223,3 +223,19 @@ test "a group with no complete diary has the survey's chances" {
   survey = learn_by_period(["ses", "s.ls"], 120)
   expect survey.for_group(diaries_of(["s.ls"])) == survey
 }
+
+// A chance of zero would rule out fillings that the rules allow.
+test "no period or group makes anything impossible, however many diaries agree" {
+  days = List.filled(500, "sees"[..])
+  habits = learn_by_period(days, each(120, 1440)).for_group(diaries_of(days))
+  expect habits.openings.all(opening => not opening.is_zero())
+  for period in habits.periods {
+    for before, chances in period.successions {
+      for kind, next in chances.value { expect next.is_zero() == (kind == before) }
+    }
+
+    for lengths in period.lengths + habits.opening_lengths {
+      expect (lengths.exactly[1..] + lengths.at_least).all(length => not length.is_zero())
+    }
+  }
+}
