@@ -106,12 +106,6 @@ fn add_weighted(edit sums: List<Integer>, weight: Integer, amounts: [Int]) {
     == (old sums).sum(sum => sum.value()) + weight.value() * amounts.sum()
 
   for row, amount in amounts {
-    invariant sums.size == amounts.size
-    invariant every other, sum in sums {
-      sum.value()
-        == (old sums)[other].value() + if other < row { weight.value() * amounts[other] } else { 0 }
-    }
-
     invariant sums.sum(sum => sum.value())
       == (old sums).sum(sum => sum.value()) + weight.value() * amounts[..row].sum()
 
@@ -144,7 +138,6 @@ fn divide_to_a_day(sums: [Integer], whole: Integer) -> List<Int> {
 
     // Some of the day is still to be shared out, so this row did lose something.
     prove losses.sum(loss => loss.value()) == (100 * 24 * 60 - total) * whole.value()
-    prove losses.sum(loss => loss.value()) > 0
     prove losses[row].value() > 0
     shares[row] += 1
     losses[row] = losses[row].sub(whole)
