@@ -3,7 +3,7 @@
 `daygaps` fills the blank stretches in time use diaries. It learns how long activities last, and
 what follows what, from a survey's complete diaries. Then it sums over every valid filling of each
 gap, with no sampling, and writes each diary's expected minutes per activity, its likeliest filling,
-and the gaps that nothing can explain.
+the gaps that nothing can explain, and the survey's mean minutes.
 
     stet build -o tmp/daygaps
     tmp/daygaps example/rules.json example/diaries.csv tmp/results
@@ -13,13 +13,49 @@ That prints:
     Diaries: 5, of which 3 complete
     Gaps: 5, of which 1 for review
 
-It exits with 1 for a mistake in an input, 2 for a wrong command line or a file that can't be read,
-and 3 if the results can't be saved. If just the summary can't be printed, it exits with 101, or 141
-for a closed pipe.
+**For a real survey, add `--period 120`,** so that evenings are filled from other evenings. This run
+also fills each kind of person from their own diaries, and weighs the means:
+
+    tmp/daygaps example/rules.json example/people.csv tmp/results \
+      --period 120 --by kind --weight weight
+
+Its summary has one more line:
+
+    Groups: 3, of which 1 with no complete diary
+
+The command exits with 1 for a mistake in an input, 2 for a wrong command line or a file that can't
+be read, and 3 if the results can't be saved. If just the summary can't be printed, it exits with
+101, or 141 for a closed pipe.
 
 On four cores, 16,000 diaries with 12,600 gaps and 8 places take about 3 seconds with 50 activities,
-and 35 with 270. More places cost far more: 200 gaps of two hours, with 12 ways to travel, take
+and 31 with 270. More places cost far more: 200 gaps of two hours, with 12 ways to travel, take
 about 1 second with 25 places, and 14 with 100.
+
+## Options
+
+They work alone or together, and none changes which fillings are valid or which gaps go for review.
+
+| Option | What it does |
+|-|-|
+| `--period MINUTES` | Divides the day into equal periods from `day_starts`, and learns each one's habits. MINUTES is a multiple of 10 that divides 1440. |
+| `--by COLUMN` | Reads each diary's group from this column, learns each group's habits, and gives its means. Names are case-sensitive. A group with no complete diary is filled as without `--by`. |
+| `--weight COLUMN` | Reads each diary's survey weight, such as 2 or 0.75, from 0 to 1000000000000. Without it, each weighs 1. Weights affect only means.csv. |
+
+Neither column can be one of the five standard ones. Their cells may be empty, as in
+[example/people.csv](example/people.csv), but each diary needs a value in some row, and its values
+have to agree. The weights of the survey, or of a group, can't all be zero.
+
+**What many groups cost.** Mostly, they cost accuracy. A group's own diaries soon outweigh the
+survey's, so a group with a few complete diaries is filled with those few people's habits, and the
+more so with short periods. Prefer a few large groups. They cost less in time, since only the groups
+that are being filled have their habits in memory. For the 16,000 diaries above:
+
+| Options | 50 activities | 270 activities |
+|-|-|-|
+| None | 3 s, 180 MB | 31 s, 270 MB |
+| `--period 120`, 20 groups | 3.5 s, 230 MB | 37 s, 630 MB |
+| `--period 120`, 2,000 groups | 4 s, 200 MB | 40 s, 370 MB |
+| `--period 10`, 20 groups | 5 s, 530 MB | 42 s, 1.7 GB |
 
 ## What you supply
 
@@ -37,7 +73,8 @@ Rules in which a stop on the way would save travel are refused, since a filling 
 to skip the journey.
 
 **The diaries** are one UTF-8 CSV file, with a row for each ten-minute slot or run of slots, in any
-order. Other columns are ignored. These rows are from [example/diaries.csv](example/diaries.csv):
+order. Other columns are ignored, unless an option names them. These rows are from
+[example/diaries.csv](example/diaries.csv):
 
     diary,start,end,activity,place
     dee,04:00,06:30,sleep,home
@@ -62,6 +99,12 @@ requires. That one ten-minute slot gets no place, and is sent for review.
 | minutes.csv | Each diary's `recorded_minutes` and `expected_minutes` for each activity. The expected minutes include the recorded ones, and add up to 1440.00. Minutes left blank for review are in a row with no activity. |
 | likeliest.csv | Each whole day, in the form of the input. `source` is `recorded`, `filled`, `activity_filled`, `place_filled` or `review`. |
 | review.csv | Each gap that has no valid filling, the places that it lies between, and the reason. |
+| means.csv | The weighted means of each activity, for the whole survey, whose `group` is empty, and then for each group in the order of its first diary. Each ends with a row with no activity, for minutes left blank for review. |
+
+In means.csv, `diaries` counts the diaries, whatever their weights. `mean_minutes` is the mean of
+minutes.csv's expected minutes, rounded up or down so that the day adds up to 1440.00.
+`filled_minutes` is the part of that which wasn't recorded, to the nearest hundredth, but never more
+than `mean_minutes`. A group of one diary shows that person's own minutes.
 
 Use the expected minutes for averages. The likeliest filling is one of very many, and leaves out
 short and rare activities more often than people do.
@@ -79,8 +122,18 @@ An episode is a run of one activity in one place. A day's weight is the product,
 of the chance that each follows the one before and the chance that its activity lasts that long. An
 episode may be partly recorded and partly filled, so a diary's gaps are weighed together. The first
 episode of the day has lengths of its own, and the last is only known to last at least as long as
-it's seen to. Each count is smoothed with one imagined episode. The time of day and the kind of
-person aren't used, and a survey with few complete diaries will favor the exact lengths in them.
+it's seen to. Each count is smoothed with one imagined episode. A survey with few complete diaries
+will favor the exact lengths in them.
+
+The time of day is only used with `--period`, and the kind of person with `--by`. Each learns the
+chances again from its own episodes in complete diaries, as
+
+    (times it happened + wider chance) / (times it could have + 1)
+
+For a period, the wider chance is the whole day's. An episode belongs to the period where it begins,
+or is first seen after a reviewed gap, and a succession to its later episode's. The day's first
+episode is in no period. For a group, the wider chance is the one without `--by`, and every chance
+is learned again, including the first episode's, within each period if there are periods.
 
 The sums are in floating point, with a wide exponent, and each result is rounded up or down to a
 hundredth of a minute so that the day adds up.
@@ -101,6 +154,12 @@ Here, a certain place that's taken as given counts as recorded.
   That the command then writes the same minutes and reviews is only tested.
 - A gap is sent for review only if it has no valid filling, together with any gaps that share its
   journey.
+- Which gaps are sent for review follows from the rules and the diary alone, whatever the periods
+  and groups.
+- The means of a set of diaries total exactly 1440.00, and each is less than 0.01 from the true
+  weighted mean of their minutes. The filled minutes are the nearest hundredth, or the mean if
+  that's less. Choosing each group's diaries, and turning their weights into whole numbers in the
+  same ratios, are only tested.
 - The fillings are weighed as the paths through a graph, and every one of those paths is a valid
   filling. Where a review divides the day, no part that's weighed stops partway through a journey.
 - Each removal of an earlier run's report is synced to the disk. That a folder never mixes two runs
@@ -125,8 +184,10 @@ things of the likeliest filling:
   that the likeliest is the heaviest. Those are compared with a list of every filling, for small
   gaps and for whole days with and without reviews. The rules tried are the example's, ones with
   journeys of up to 20 hours that differ each way, and generated ones.
-  Gaps of several hours are compared with a second model, in [test/reference.py](test/reference.py).
+  Gaps of several hours are compared with a second model, in [test/reference.py](test/reference.py),
+  with and without periods and groups. It also checks means.csv against minutes.csv, in fractions.
 - The learned chances, which are compared with ones worked out by hand, and have to add up to one.
+  No period or group may make one zero, since that would rule out a valid filling.
 - The reason and the places that are given for a review, and the warning about recorded slots.
 - That replacing a report never lets more people read it, even if the run is cut short at any of its
   file operations.

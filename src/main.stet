@@ -1,4 +1,4 @@
-// daygaps RULES DIARIES OUT
+// daygaps RULES DIARIES OUT [--period MINUTES] [--by COLUMN] [--weight COLUMN]
 import cli
 import file_changes
 import file_details

@@ -11,6 +11,13 @@ grep -qx 'eli,17:30,18:00,bus,,filled' results/likeliest.csv
 grep -q '^eli,07:40,08:00,20,home,office,' results/review.csv
 grep -qx ',5,,4.00,0.00' results/means.csv
 
+"$PROGRAM" "$example/rules.json" "$example/people.csv" grouped \
+  --period 120 --by kind --weight weight > summary
+grep -qx 'Groups: 3, of which 1 with no complete diary' summary
+grep -qx ',5,,2.40,0.00' grouped/means.csv
+grep -qx 'retired,1,sleep,570.00,0.00' grouped/means.csv
+cmp results/review.csv grouped/review.csv
+
 # Runs it again, and compares the permissions of likeliest.csv, means.csv, minutes.csv and review.csv.
 expect_permissions() {
   "$PROGRAM" "$example/rules.json" "$example/diaries.csv" results > summary
