@@ -2,7 +2,13 @@
 
 ## Open questions about the spec
 
-None.
+**What should happen where someone can't have reached the usual place?** Say that a diary has tv at
+a friend's until 23:00, and then sleep with no place. The ticket on usual places puts all that sleep
+at home, but that writes in a move with no travel, which rules 3 and 8 forbid. So the slot from
+23:00 gets no place and goes for review, as with a certain place, and the rest of the night is at
+home. If there's a blank of ten minutes before the sleep, too short for the journey, the blank goes
+for review. Without `usual_places`, both nights are filled at the friend's, with no review. Should
+such a night be filled that way, though it then wouldn't have its usual place?
 
 ## Rules that must always hold
 
@@ -15,12 +21,14 @@ None.
    likeliest one.
 7. Leaving out a certain place changes no minutes and no review, unless that slot is beside a move
    with too little travel.
-8. Wherever a place is filled in, certain or not, the moves to it and from it have the required
-   travel, or have a gap that's sent for review.
+8. Wherever a place is filled in, whether certain, usual or neither, the moves to it and from it
+   have the required travel, or have a gap that's sent for review.
 9. Replacing a report never lets more people read it.
 10. The mean minutes of the survey, and of each group, total exactly 1440.00, and each is less than
     0.01 from the true weighted mean of minutes.csv.
 11. No option changes which fillings are valid, or which gaps go for review.
+12. A place that a person wrote is never replaced by a usual one.
+13. Rules without `usual_places` give the same summary and reports as before there was such a field.
 
 ## Other rules
 
@@ -35,6 +43,13 @@ None.
   recorded travel, has a place, recorded or certain, and the travel in between is too little. That
   one slot stays a gap, and goes for review. Its certain place still counts when its neighbors are
   judged.
+- A slot with an activity and no place is given the activity's *usual* place, if the rules name one,
+  and is then treated like one with a certain place. A slot with no activity never is.
+- A usual place is withheld like a certain one, and there a neighbor's usual place counts too, even
+  if it's withheld. That one slot stays a gap. It's filled in any of its activity's places if it has
+  a valid filling, and otherwise goes for review.
+- A neighbor's usual place never withholds a certain one. An activity's only place is certain, even
+  if it's also named as usual.
 - Any other half-recorded slot is part of a gap, so its diary isn't complete, and isn't learned
   from. That includes a slot with just a place, even if only one activity can happen there.
 - Gaps with only recorded travel between them share one journey. They're filled together, or all
