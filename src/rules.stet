@@ -5,7 +5,12 @@ import ./travel { Journeys, Shortcut }
 import ./validity { fits, is_allowed }
 
 // Travel happens between places, so it has none of its own.
-pub data Activity { name: Text, is_travel: Bool, places: List<PlaceId> }
+pub data Activity {
+  name: Text,
+  is_travel: Bool,
+  places: List<PlaceId>,
+  usual_place: PlaceId? = none,
+} where usual_place is not some(place) or places.has(place)
 
 pub data Rules {
   clock: DayClock,
@@ -28,6 +33,9 @@ data RulesFile {
   activities: Map<Name, List<Name>>,
   travel_activities: List<Name>,
   travel_minutes: Map<Name, Map<Name, JourneyMinutes>>,
+
+  // Any name and value are read here, so that the message about a wrong one can show them both.
+  usual_places: Map<Text, json.Tree> = Map(),
 }
 
 RulesFile is Json
@@ -117,6 +125,19 @@ fn read_activities(file: RulesFile) -> List<Activity> {
 
   for name in file.travel_activities {
     activities.push(Activity { name, is_travel: true, places: [] })
+  }
+
+  for name, value in file.usual_places {
+    mistake = "\"{name}\" can't have the usual place {value.json()}"
+    edit activity = activities.first_where(activity => activity.name == name)
+      else fail RulesError { message: "{mistake}: there's no such activity" }
+    if activity.is_travel {
+      fail RulesError { message: "{mistake}: travel has no place" }
+    }
+
+    place = activity.places.first_where(place => value.as_text() == file.places[place])
+      else fail RulesError { message: "{mistake}: that isn't one of its places" }
+    activity.usual_place = place
   }
 
   activities

@@ -38,3 +38,40 @@ test "mistakes in the rules are named" {
   expect refusal("travel_minutes", "travel_time").starts_with("line 12: the name at column 3")
   expect refusal(`"work":`, `"eat":`).ends_with(`line 7": appears twice`)
 }
+
+const last_field = `"travel_minutes"`
+
+fn with_usual(places: Str) -> Text { "\"usual_places\": {places}, {last_field}" }
+
+test "an activity may have a usual place, even if it's its only one" {
+  rules = example_with(last_field, with_usual(`{ "eat": "garden", "work": "office" }`))
+  expect rules.activities.map(activity => activity.usual_place)
+    == [none, 1, 2, none, none, none, none]
+}
+
+test "an empty usual_places is the same as none" {
+  expect example_with(last_field, with_usual("\{}")) == Rules.parse(example)
+}
+
+test "a wrong usual place is named, with its activity" {
+  (activity, place, reason) = each(
+    ("leisure", "office", "that isn't one of its places"),
+    ("sleep", "garden", "that isn't one of its places"),
+    ("sleep", "hotel", "that isn't one of its places"),
+    ("sleep", "Home", "that isn't one of its places"),
+    ("sleep", "", "that isn't one of its places"),
+    ("bus", "home", "travel has no place"),
+    ("nap", "home", "there's no such activity"),
+    ("sleep ", "home", "there's no such activity"),
+  )
+  expect refusal(last_field, with_usual("\{ \"eat\": \"home\", \"{activity}\": \"{place}\" }"))
+    == "\"{activity}\" can't have the usual place \"{place}\": {reason}"
+}
+
+test "an activity's usual place is just one name" {
+  value = each(`["home"]`, "null", "0")
+  expect refusal(last_field, with_usual("\{ \"eat\": {value} }"))
+    == "\"eat\" can't have the usual place {value}: that isn't one of its places"
+  expect refusal(last_field, with_usual(`{ "eat": "home", "eat": "garden" }`))
+    .ends_with("appears twice")
+}
