@@ -5,7 +5,7 @@ import file_details
 import io
 import parallel
 import system
-import ./certainty { with_certain_places }
+import ./certainty { with_given_places }
 import ./day { PeriodMinutes, is_complete }
 import ./diaries { Diary, ExtraColumn, ExtraColumns, read_diaries }
 import ./gaps { count_gaps }
@@ -134,8 +134,8 @@ fn run(options: Options) {
   recorded = load_diaries(options.diaries, rules, extra)
   refuse_to_replace_inputs(options) catch io.Error(e) { fail Failure.cant_start("{e}") }
 
-  // From here on a certain place counts as recorded. Only the reports tell the two apart.
-  diaries = recorded.map(diary => Diary { ..diary, slots: with_certain_places(rules, diary.slots) })
+  // From here on a certain or usual place counts as recorded. Only the reports tell them apart.
+  diaries = recorded.map(diary => Diary { ..diary, slots: with_given_places(rules, diary.slots) })
   complete_diaries = diaries.count(diary => is_complete(diary.slots))
   if complete_diaries == 0 {
     fail Failure.bad_input("{options.diaries.text()}: there's no complete diary to learn from")

@@ -565,9 +565,10 @@ fn with_evenings(scene: fn()) {
   scenarios.run(main, autostart: false, files: files, scene)
 }
 
-// Returns the diary's minutes of sleep, tv, work and bus.
+// Returns the diary's minutes of each activity, in the order of the rules.
 fn expected_minutes(diary: Str) -> Text {
-  rows_of(diary, "minutes.csv").lines()[..4].map(row => row.cut_last(',').1 else "").join(" ")
+  rows = rows_of(diary, "minutes.csv").lines().filter(row => not row.starts_with("{diary},,"))
+  rows.map(row => row.cut_last(',').1 else "").join(" ")
 }
 
 fn expect_evenings(options: Str, summary: Str, cy: Str, di: Str) {
@@ -729,5 +730,155 @@ test "whatever byte changes in diaries with groups and weights, they're used or 
     }
 
     expect (read_file("out/means.csv") is not none) == (result.exit_code == 0)
+  })
+}
+
+const sleepover_rules: Str = embed "../example/sleepovers.json"
+const sleepover_diaries: Str = embed "../example/sleepovers.csv"
+
+const rushed_diary = """
+  di,04:00,07:00,sleep,
+  di,07:00,07:30,eat,home
+  di,07:50,12:00,work,office
+  di,12:00,12:30,eat,
+  di,12:30,17:00,work,
+  di,17:00,17:30,bus,
+  di,17:30,21:00,tv,friend
+  """
+
+const usual_sleep = `{ "sleep": "home" }`
+
+fn with_sleepovers(usual_places: Str, diaries: Str, scene: fn()) {
+  rules = sleepover_rules.replace(usual_sleep, usual_places)
+  files = [("rules.json", rules.bytes), ("diaries.csv", diaries.bytes)]
+  scenarios.run(main, autostart: false, files: files, scene)
+}
+
+// Each sleep that had no place is at home, and bo's last is where bo wrote it.
+fn expect_usual_sleep(diaries: Str) {
+  likeliest = (read_file("out/likeliest.csv") else "").lines()
+  for row in diaries.lines() {
+    if row.ends_with(",sleep,") { expect likeliest.has("{row}home,place_filled") }
+  }
+
+  expect likeliest.has("bo,23:00,04:00,sleep,friend,recorded")
+}
+
+test "diaries that only lack a usual place are complete" with scenarios {
+  with_sleepovers(usual_sleep, sleepover_diaries, () => {
+    expect run_command(command) == CommandResult {
+      stdout: "Diaries: 3, of which 2 complete\nGaps: 1, of which 0 for review\n",
+    }
+
+    expect_usual_sleep(sleepover_diaries)
+    expect_reviews([])
+    expect expected_minutes("cy") == "540.02 28.67 270.05 540.45 60.81"
+  })
+}
+
+const rushed_summary = "Diaries: 4, of which 2 complete\nGaps: 4, of which 1 for review\n"
+
+test "an activity's only place may be its usual one" with scenarios {
+  diaries = sleepover_diaries + rushed_diary
+  with_sleepovers(`{ "sleep": "home", "work": "office" }`, diaries, () => {
+    expect run_command(command) == CommandResult { stdout: rushed_summary }
+    expect_usual_sleep(diaries)
+    expect_reviews(["di,07:30,07:50,20"])
+    expect expected_minutes("cy") == "540.02 28.67 270.05 540.45 60.81"
+    expect expected_minutes("di") == "361.23 61.19 440.34 524.40 32.84"
+  })
+}
+
+test "a blank slot may still be filled with sleep away from its usual place" with scenarios {
+  rows = "ed,04:00,23:30,sleep,friend\ned,23:40,04:00,sleep,friend\n"
+  with_sleepovers(usual_sleep, sleepover_diaries + rows, () => {
+    _ = run_command(command)
+    expect rows_of("ed", "likeliest.csv").contains("ed,23:30,23:40,sleep,friend,filled")
+  })
+}
+
+table kind_of(id: Str) -> Str {
+  "diary" => "kind"
+  "bo"    => "retired"
+  "di"    => "student"
+  else    => "worker"
+}
+
+test "usual places work with periods and groups" with scenarios {
+  diaries = sleepover_diaries + rushed_diary
+  with_kinds = diaries.lines().map(row => "{row},{kind_of(row.cut(',').0)}\n").join("")
+  with_sleepovers(usual_sleep, with_kinds, () => {
+    expect run_command("{command} --period 120 --by kind")
+      == CommandResult { stdout: rushed_summary + "Groups: 3, of which 1 with no complete diary\n" }
+
+    expect_usual_sleep(diaries)
+    expect_reviews(["di,07:30,07:50,20"])
+    expect expected_minutes("cy") == "540.00 29.98 270.00 540.00 60.02"
+    expect expected_minutes("di") == "379.88 60.85 424.12 523.10 32.05"
+  })
+}
+
+test "with no usual place, every night is a gap" with scenarios {
+  with_sleepovers("\{}", sleepover_diaries, () => {
+    expect run_command(command)
+      == failure(1, "diaries.csv: there's no complete diary to learn from")
+    expect reports_in("out").all(report => report is none)
+  })
+}
+
+test "a wrong usual place is a mistake in the rules, and nothing is written" with scenarios {
+  (usual_places, message) = each(
+    (
+      `{"sleep": "office"}`,
+      `"sleep" can't have the usual place "office": that isn't one of its places`,
+    ),
+    (
+      `{"sleep": "home", "nap": "home"}`,
+      `"nap" can't have the usual place "home": there's no such activity`,
+    ),
+    (
+      `{"sleep": "home", "bus": "home"}`,
+      `"bus" can't have the usual place "home": travel has no place`,
+    ),
+    (
+      `{"sleep": "hotel"}`,
+      `"sleep" can't have the usual place "hotel": that isn't one of its places`,
+    ),
+  )
+  with_sleepovers(usual_places, sleepover_diaries, () => {
+    expect run_command(command) == failure(1, "rules.json: {message}")
+    expect reports_in("out").all(report => report is none)
+  })
+}
+
+// ed stays the night, fay has a blank that's too short to get home in, and gus has a short nap.
+test "nobody is moved to a usual place without the required travel" with scenarios {
+  rows = """
+    ed,04:00,23:00,tv,friend
+    ed,23:00,04:00,sleep,
+    fay,04:00,22:50,tv,friend
+    fay,23:00,04:00,sleep,
+    gus,04:00,14:00,tv,friend
+    gus,14:00,14:10,sleep,
+    gus,14:10,04:00,tv,friend
+    """
+  with_sleepovers(usual_sleep, sleepover_diaries + rows, () => {
+    expect run_command(command) == CommandResult {
+      stdout: "Diaries: 6, of which 2 complete\nGaps: 4, of which 2 for review\n",
+    }
+
+    expect read_file("out/review.csv") == """
+      diary,start,end,minutes,from,to,reason
+      ed,23:00,23:10,10,friend,home,the required travel doesn't fit
+      fay,22:50,23:00,10,friend,home,the required travel doesn't fit
+
+      """
+    expect rows_of("ed", "likeliest.csv") == """
+      ed,04:00,23:00,tv,friend,recorded
+      ed,23:00,23:10,sleep,,review
+      ed,23:10,04:00,sleep,home,place_filled
+      """
+    expect expected_minutes("ed") == "300.00 0.00 1140.00 0.00 0.00"
+    expect rows_of("gus", "likeliest.csv").contains("gus,14:00,14:10,sleep,friend,place_filled")
   })
 }

@@ -30,11 +30,13 @@ table slot_of(letter: u8) -> Slot {
   'l'  => :known(:at(leisure, home))
   'g'  => :known(:at(leisure, garden))
   'w'  => :known(:at(work, office))
+  'o'  => :known(:at(eat, office))
   'p'  => :known(:at(shopping, shop))
   'f'  => :known(:travel(walk))
   'b'  => :known(:travel(bus))
   'z'  => :known(:at(sleep, office))  // The rules don't allow this.
   'E'  => :only_activity(eat)
+  'L'  => :only_activity(leisure)
   'S'  => :only_activity(sleep)
   'W'  => :only_activity(work)
   'H'  => :only_place(home)

@@ -12,7 +12,7 @@ from fractions import Fraction
 
 # A slot is an activity and a place, and either may be "".
 # `minutes[origin][destination]` is the travel that's required.
-Rules = namedtuple("Rules", "start places activities modes minutes")
+Rules = namedtuple("Rules", "start places activities modes minutes usual", defaults=[{}])
 longest_journey = 60
 
 
@@ -60,13 +60,17 @@ def make_day(rng, rules, gaps):
     return day[:144]
 
 
-def with_certain_places(rules, day):
-    """Gives an activity its only place, unless a move to it or from it would be too quick."""
-    def place_of(activity, place):
-        places = rules.activities.get(activity, [])
-        return place or (places[0] if len(places) == 1 else "")
+def with_given_places(rules, day):
+    """An activity with one place goes by the certain places alone, and others by the usual too."""
+    certain = {name: places[0] for name, places in rules.activities.items() if len(places) == 1}
+    by_certain = with_places(rules, day, certain)
+    by_usual = with_places(rules, day, certain | rules.usual)
+    return [(by_certain if slot[0] in certain else by_usual)[time] for time, slot in enumerate(day)]
 
-    places = [place_of(*slot) for slot in day]
+
+def with_places(rules, day, place_of):
+    """Gives an activity its place, unless a move to it or from it would be too quick."""
+    places = [place or place_of.get(activity, "") for activity, place in day]
     stops = [time for time, (activity, _) in enumerate(day) if activity not in rules.modes]
     rushed = set()
     for start, end in zip(stops, stops[1:]):
@@ -218,6 +222,7 @@ def run_program(rng, rules, days, groups, weights, options):
         json.dump({
             "day_starts": clock(rules, 0), "places": rules.places, "activities": rules.activities,
             "travel_activities": rules.modes, "travel_minutes": rules.minutes,
+            **({"usual_places": rules.usual} if rules.usual else {}),
         }, file)
     rows = [
         f"{id},{clock(rules, time)},{clock(rules, time + 1)},{activity},{place},"
@@ -262,6 +267,17 @@ def check_day(rules, habits, day, minutes, likeliest, reviewed):
         assert abs(minutes[activity] - expected[activity]) < 0.01, (activity, minutes, expected)
 
 
+def check_harm(rules, recorded, likeliest):
+    """Nothing that was written changes, and no move that was filled in lacks its travel."""
+    for written, slot in zip(recorded, likeliest):
+        assert written[0] in ("", slot[0]) and written[1] in ("", slot[1])
+    stops = [time for time, (activity, _) in enumerate(likeliest) if activity not in rules.modes]
+    for start, end in zip(stops, stops[1:]):
+        origin, destination = likeliest[start][1], likeliest[end][1]
+        if origin and destination and recorded[start:end + 1] != likeliest[start:end + 1]:
+            assert 10 * (end - start - 1) >= rules.minutes[origin][destination]
+
+
 def check_means(rules, groups, weights):
     """Compares means.csv with the exact means of minutes.csv."""
     members, expected, filled = defaultdict(set), defaultdict(Fraction), defaultdict(Fraction)
@@ -288,7 +304,7 @@ def check_means(rules, groups, weights):
 
 
 def check_survey(seed, rng, rules, days, period, has_groups):
-    given = {id: with_certain_places(rules, day) for id, day in days.items()}
+    given = {id: with_given_places(rules, day) for id, day in days.items()}
     habits, options = Habits(rules, given.values()), []
     if period:
         later_episodes = [each for each in episodes_of(rules, given.values()) if each.began > 0]
@@ -311,6 +327,7 @@ def check_survey(seed, rng, rules, days, period, has_groups):
             own = LearnedAgain(habits, episodes_of(rules, alike), period or 1440)
         try:
             check_day(rules, own, day, minutes[id], likeliest[id], reviewed[id])
+            check_harm(rules, days[id], likeliest[id])
         except Exception:
             print(f"The program and the model differ on diary {id} of survey {seed} with {options}")
             raise
@@ -327,3 +344,12 @@ for seed in range(int(sys.argv[1]) if len(sys.argv) > 1 else 30):
     check_survey(seed, rng, rules, days, period=None, has_groups=False)
     period = rng.choice([10, 30, 120, 480, 1440])
     check_survey(seed, rng, rules, days, *[(period, False), (None, True), (period, True)][seed % 3])
+
+    # Now some activities have a usual place, and two more diaries leave out most of their places.
+    usual = {name: rng.choice(at) for name, at in rules.activities.items() if rng.random() < 0.8}
+    for id in ["terse0", "terse1"]:
+        days[id] = []
+        for (activity, place), run in itertools.groupby(make_day(rng, rules, rng.randint(0, 2))):
+            days[id] += [(activity, rng.choice(["", "", place]))] * len(list(run))
+    options = [(None, False), (period, False), (None, True), (period, True)][seed % 4]
+    check_survey(seed, rng, rules._replace(usual=usual), days, *options)

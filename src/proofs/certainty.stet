@@ -1,6 +1,6 @@
 part of certainty
 
-// All the minutes and reviews come from the days that `with_certain_places` returns. So leaving out
+// All the minutes and reviews come from the days that `with_given_places` returns. So leaving out
 // certain places changes none of them, unless one of those slots is at an end of a short move.
 pub proof fn leaving_out_changes_nothing(
   rules: Rules,
@@ -9,14 +9,14 @@ pub proof fn leaving_out_changes_nothing(
   from_full: Day,
   from_partial: Day,
 ) {
-  require has_certain_places(rules, full, from_full)
-  require has_certain_places(rules, partial, from_partial)
+  require has_given_places(rules, full, from_full)
+  require has_given_places(rules, partial, from_partial)
   require every time, slot in partial {
     slot == full[time]
       or (slot is :only_activity(activity)
-        and sure_place(rules, slot) is some(place)
+        and trusted_place(rules, :certain, slot) is some(place)
         and full[time] == :known(:at(activity, place))
-        and not ends_short_move(rules, full, time))
+        and not ends_short_move(rules, :certain, full, time))
   }
 
   claim from_partial == from_full
@@ -24,8 +24,8 @@ pub proof fn leaving_out_changes_nothing(
 
 // `complete` takes the given day for the recorded one. What it ensures of that day also holds of
 // what the person really recorded.
-pub proof fn certain_places_do_no_harm(rules: Rules, recorded: Day, given: Day, filled: Day) {
-  require has_certain_places(rules, recorded, given)
+pub proof fn given_places_do_no_harm(rules: Rules, recorded: Day, given: Day, filled: Day) {
+  require has_given_places(rules, recorded, given)
   require keeps_what_was_recorded(given, filled)
   require fills_allowed_places(rules, given, filled)
   require fills_required_travel(rules, given, filled)
@@ -63,15 +63,15 @@ proof fn no_move_is_filled_too_soon(
   earlier: Int,
   later: Int,
 ) {
-  require has_certain_places(rules, recorded, given)
+  require has_given_places(rules, recorded, given)
   require keeps_what_was_recorded(given, filled)
   require fills_required_travel(rules, given, filled)
   claim not is_filled_too_soon(rules, recorded, filled, earlier, later)
 
   if not is_filled_too_soon(rules, recorded, filled, earlier, later) { return }
   if every time in earlier..later + 1 { filled[time] == given[time] } {
-    // Only certain places were filled in, and a short move would have stopped that.
-    prove is_short_move(rules, recorded, earlier, later)
+    // Only certain and usual places were filled in, and a short move would have stopped that.
+    prove is_short_move(rules, :usual, recorded, earlier, later)
   } else {
     // The move is within a stretch that was filled, and so has its travel.
     span = Span { start: anchor_before(given, earlier), end: anchor_after(given, later) + 1 }
