@@ -58,6 +58,9 @@ spec fn has_given_places(rules: Rules, recorded: Day, given: Day) -> Bool {
 pub fn with_given_places(rules: Rules, recorded: Day) -> Day {
   claim has_given_places(rules, recorded, result)
 
+  // A place that a person wrote is never replaced, and nor is anything else that they wrote.
+  claim keeps_what_was_recorded(recorded, result)
+
   var given = copy recorded
   for time, slot in recorded {
     :only_activity(activity) = slot else continue

@@ -22,6 +22,21 @@ pub proof fn leaving_out_changes_nothing(
   claim from_partial == from_full
 }
 
+// Without usual places, the day that's learned from and filled has just its certain places.
+pub proof fn only_certain_places_without_usual_ones(rules: Rules, recorded: Day, given: Day) {
+  require has_given_places(rules, recorded, given)
+  require every activity in rules.activities { activity.usual_place is none }
+  claim every time, slot in recorded {
+    if slot is :only_activity(activity)
+        and trusted_place(rules, :certain, slot) is some(place)
+        and not ends_short_move(rules, :certain, recorded, time) {
+      given[time] == :known(:at(activity, place))
+    } else {
+      given[time] == slot
+    }
+  }
+}
+
 // `complete` takes the given day for the recorded one. What it ensures of that day also holds of
 // what the person really recorded.
 pub proof fn given_places_do_no_harm(rules: Rules, recorded: Day, given: Day, filled: Day) {
