@@ -2,7 +2,8 @@
 """Runs the built program, $PROGRAM, on a made-up survey with known days, some partly blanked.
 
 It checks the written files against the rules, and that the expected minutes recover the hidden
-ones. Then it runs it with all three options, and checks the reviews and the means.
+ones. Then it runs it with all three options, and checks the reviews and the means. Last, it
+leaves out just the usual places, and checks that the known days come back.
 Usage: survey.py [DIARIES [ACTIVITIES]]
 """
 import collections, csv, decimal, json, os, random, subprocess, sys, time
@@ -63,17 +64,21 @@ recorded["rushed"] = [too_far[0]] * 60 + [("", "")] * 5 + [too_far[1]] * 79
 groups = {id: f"group{n % 20}" for n, id in enumerate(recorded)}
 weights = {id: decimal.Decimal(f"{rng.uniform(100, 9000):.6f}") for id in recorded}
 
-with open("rules.json", "w") as file:
-    json.dump({
-        "day_starts": "04:00", "places": places, "activities": allowed, "travel_activities": modes,
-        "travel_minutes": {a: {b: 10 * required_slots(a, b) for b in places} for a in places},
-    }, file)
-with open("diaries.csv", "w") as file:
-    file.write("diary,start,end,activity,place,group,weight\n")
-    for id, day in recorded.items():
-        for slot, (activity, place) in enumerate(day):
-            file.write(f"{id},{clock(slot)},{clock(slot + 1)},{activity},{place},")
-            file.write(f"{groups[id]},{weights[id]}\n" if slot == 0 else ",\n")
+
+def write_inputs(days, **more_rules):
+    with open("rules.json", "w") as file:
+        json.dump({
+            "day_starts": "04:00", "places": places, "activities": allowed,
+            "travel_activities": modes,
+            "travel_minutes": {a: {b: 10 * required_slots(a, b) for b in places} for a in places},
+            **more_rules,
+        }, file)
+    with open("diaries.csv", "w") as file:
+        file.write("diary,start,end,activity,place,group,weight\n")
+        for id, day in days.items():
+            for slot, (activity, place) in enumerate(day):
+                file.write(f"{id},{clock(slot)},{clock(slot + 1)},{activity},{place},")
+                file.write(f"{groups[id]},{weights[id]}\n" if slot == 0 else ",\n")
 
 
 def run(*options):
@@ -87,13 +92,19 @@ def run(*options):
     assert reviews == [("rushed", "14:00", "14:50")], reviews
 
 
+def read_likeliest():
+    slot_at = {clock(slot): slot for slot in range(144)}
+    likeliest = collections.defaultdict(list)
+    for row in read("likeliest.csv"):
+        day = likeliest[row["diary"]]
+        assert slot_at[row["start"]] == len(day), row
+        day += [(row["activity"], row["place"])] * ((slot_at[row["end"]] or 144) - len(day))
+    return likeliest
+
+
+write_inputs(recorded)
 run()
-slot_at = {clock(slot): slot for slot in range(144)}
-likeliest = collections.defaultdict(list)
-for row in read("likeliest.csv"):
-    day = likeliest[row["diary"]]
-    assert slot_at[row["start"]] == len(day), row
-    day += [(row["activity"], row["place"])] * ((slot_at[row["end"]] or 144) - len(day))
+likeliest = read_likeliest()
 assert likeliest["rushed"] == recorded["rushed"]
 for id in truth:
     assert len(likeliest[id]) == 144, id
@@ -138,3 +149,12 @@ for row in read("means.csv"):
     assert 100 * abs(mean * wholes[group] - sums[group, row["activity"]]) < wholes[group], row
     day_totals[group] += mean
 assert day_totals == {group: 1440 for group in wholes}
+
+usual = {activity: places[-1] for activity, places in allowed.items()}
+known = truth | {"rushed": recorded["rushed"]}
+write_inputs({
+    id: [(activity, "" if place == usual.get(activity) else place) for activity, place in day]
+    for id, day in known.items()
+}, usual_places=usual)
+run("--period", "120", "--by", "group", "--weight", "weight")
+assert read_likeliest() == known
