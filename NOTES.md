@@ -7,7 +7,7 @@ a friend's until 23:00, and then sleep with no place. The ticket on usual places
 at home, but that writes in a move with no travel, which rules 3 and 8 forbid. So the slot from
 23:00 gets no place and goes for review, as with a certain place, and the rest of the night is at
 home. If there's a blank of ten minutes before the sleep, too short for the journey, the blank goes
-for review. Without `usual_places`, both nights are filled at the friend's, with no review. Should
+for review. Without `usual_places`, both nights can be filled at the friend's, with no review. Should
 such a night be filled that way, though it then wouldn't have its usual place?
 
 ## Rules that must always hold

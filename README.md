@@ -59,7 +59,8 @@ that are being filled have their habits in memory. For the 16,000 diaries above:
 
 ## What you supply
 
-**The rules** are JSON, as in [example/rules.json](example/rules.json). Every field is required.
+**The rules** are JSON, as in [example/rules.json](example/rules.json). Every field but
+`usual_places` is required.
 
 | Field | What it says |
 |-|-|
@@ -68,6 +69,7 @@ that are being filled have their habits in memory. For the 16,000 diaries above:
 | `activities` | The places where each activity can happen. |
 | `travel_activities` | The ways to travel, which have no place. |
 | `travel_minutes` | The least travel from one place to another. It holds for the way back too, unless that's listed. A change of place that isn't listed needs no travel. |
+| `usual_places` | Where an activity happened if its place was left out. See [Usual places](#usual-places). |
 
 Rules in which a stop on the way would save travel are refused, since a filling could use that stop
 to skip the journey.
@@ -91,6 +93,30 @@ The slot is treated as if its place were recorded, so it's no gap, and its diary
 Its source in likeliest.csv is still `place_filled`. The exception is a slot that's next to another
 place, recorded or certain, past any recorded travel, when that travel is less than the move
 requires. That one ten-minute slot gets no place, and is sent for review.
+
+### Usual places
+
+If your survey doesn't ask where people slept, and sleep can happen in several places, every night
+is a gap. To take those nights as spent at home, add this to the rules:
+
+    "usual_places": { "sleep": "home" }
+
+A slot with that activity and no place is then treated like one with a certain place: it's no gap,
+its diary can be complete and be learned from, and its source is `place_filled`. A written place is
+kept, and a slot with no activity may still be filled with any activity in any of its places. Each
+key has to be an activity that isn't travel, and its value one of that activity's places. An empty
+`usual_places` is the same as none.
+
+    tmp/daygaps example/sleepovers.json example/sleepovers.csv tmp/results
+
+That finds 2 of the 3 diaries complete, where without the field none is.
+
+**Nobody is moved to a usual place without the required travel.** The exception for certain places
+applies here too, and a neighbor's usual place counts as its place. So after tv at a friend's until
+23:00, sleep with no place is at home only from 23:10, and the slot before that is sent for review.
+Such a slot is filled instead if it has a valid filling, as a ten-minute nap in the middle of the
+visit does. A gap that leaves too little time to reach a usual place is sent for review too. If the
+person stayed the night, write that place in their diary.
 
 ## What you get
 
@@ -143,13 +169,15 @@ hundredth of a minute so that the day adds up.
 A filling is *valid* if it keeps what was recorded, puts each filled activity in a place where it
 can happen, and has the required travel between any two places on the way from the wholly recorded
 place before a gap to the one after it. [src/validity.stet](src/validity.stet) says that exactly.
-Here, a certain place that's taken as given counts as recorded.
+Here, a certain or usual place that's taken as given counts as recorded.
 
 **Proved,** for any rules and diaries once they've been read:
 - A day's expected minutes and the minutes left blank total exactly twenty-four hours, and no
   activity gets fewer minutes than were recorded for it.
-- A slot is given its certain place exactly when the exception above doesn't apply, and no other
-  slot changes. That alters nothing that the person wrote, and makes no move with too little travel.
+- A slot is given its certain or usual place exactly when the exception above doesn't apply, and no
+  other slot changes. That replaces no place that the person wrote, nor anything else, and makes no
+  move with too little travel from one place straight to the next.
+- Rules with no usual places give just the certain ones. Reading `usual_places` is only tested.
 - Outside that exception, leaving out certain places gives the very same day to learn from and fill.
   That the command then writes the same minutes and reviews is only tested.
 - A gap is sent for review only if it has no valid filling, together with any gaps that share its
@@ -175,7 +203,7 @@ things of the likeliest filling:
 - Wherever something was filled, there's the required travel from the wholly recorded place before
   it to the one after it, and between any two places on the way.
 - No move from one place straight to the next has too little travel if any of it was filled in, even
-  by a certain place, unless one of its slots is sent for review.
+  by a certain or usual place, unless one of its slots is sent for review.
 - A gap that's sent for review is left as it was, and every other gap is filled. So a gap with no
   valid filling can't escape review.
 
@@ -185,7 +213,8 @@ things of the likeliest filling:
   gaps and for whole days with and without reviews. The rules tried are the example's, ones with
   journeys of up to 20 hours that differ each way, and generated ones.
   Gaps of several hours are compared with a second model, in [test/reference.py](test/reference.py),
-  with and without periods and groups. It also checks means.csv against minutes.csv, in fractions.
+  with and without periods, groups and usual places. It also checks means.csv against minutes.csv,
+  in fractions.
 - The learned chances, which are compared with ones worked out by hand, and have to add up to one.
   No period or group may make one zero, since that would rule out a valid filling.
 - The reason and the places that are given for a review, and the warning about recorded slots.
