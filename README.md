@@ -92,7 +92,8 @@ You can leave out a *certain* place, which is the only one that the rules give t
 The slot is treated as if its place were recorded, so it's no gap, and its diary can be complete.
 Its source in likeliest.csv is still `place_filled`. The exception is a slot that's next to another
 place, recorded or certain, past any recorded travel, when that travel is less than the move
-requires. That one ten-minute slot gets no place, and is sent for review.
+requires. That one ten-minute slot gets no place, and is sent for review, with any gap that it's
+part of.
 
 ### Usual places
 
@@ -111,12 +112,13 @@ key has to be an activity that isn't travel, and its value one of that activity'
 
 That finds 2 of the 3 diaries complete, where without the field none is.
 
-**Nobody is moved to a usual place without the required travel.** The exception for certain places
-applies here too, and a neighbor's usual place counts as its place. So after tv at a friend's until
-23:00, sleep with no place is at home only from 23:10, and the slot before that is sent for review.
-Such a slot is filled instead if it has a valid filling, as a ten-minute nap in the middle of the
-visit does. A gap that leaves too little time to reach a usual place is sent for review too. If the
-person stayed the night, write that place in their diary.
+**A usual place may be given even if the person can't have reached it, so check review.csv.** The
+exception for certain places applies here too, and a neighbor's usual place counts as its place. So
+after tv at a friend's until 23:00, sleep with no place is at home from 23:10, with no travel, and
+just the slot before that is sent for review. Such a slot is filled instead if it has a valid
+filling, as a ten-minute nap in the middle of the visit does. A gap that leaves too little time to
+reach a usual place is sent for review too. If the person stayed the night, write that place in
+their diary.
 
 ## What you get
 
@@ -167,43 +169,45 @@ hundredth of a minute so that the day adds up.
 ## What's proved and what's tested
 
 A filling is *valid* if it keeps what was recorded, puts each filled activity in a place where it
-can happen, and has the required travel between any two places on the way from the wholly recorded
-place before a gap to the one after it. [src/validity.stet](src/validity.stet) says that exactly.
-Here, a certain or usual place that's taken as given counts as recorded.
+can happen, and has the required travel. That means between any two places on the way, from the last
+slot before the gap that has both an activity and a place to the first such slot after it.
+[src/validity.stet](src/validity.stet) says that exactly.
 
-**Proved,** for any rules and diaries once they've been read:
+**Once a certain or usual place is given, it counts as recorded.** So a gap may be sent for review
+only because of a usual place. And nothing is promised about travel across a slot that's sent for
+review: the place that's given on one side of it may be out of reach from the other.
+
+**Proved,** for any rules and diaries. Reading them and writing the reports are only tested.
 - A day's expected minutes and the minutes left blank total exactly twenty-four hours, and no
   activity gets fewer minutes than were recorded for it.
-- A slot is given its certain or usual place exactly when the exception above doesn't apply, and no
-  other slot changes. That replaces no place that the person wrote, nor anything else, and makes no
-  move with too little travel from one place straight to the next.
-- Rules with no usual places give just the certain ones. Reading `usual_places` is only tested.
-- Outside that exception, leaving out certain places gives the very same day to learn from and fill.
-  That the command then writes the same minutes and reviews is only tested.
-- A gap is sent for review only if it has no valid filling, together with any gaps that share its
-  journey.
+- A slot is given its certain or usual place unless there's too little travel between it and the
+  place just before or after it. Giving places changes nothing else, and replaces nothing that the
+  person wrote.
+- Rules with no usual places give just the certain ones.
+- Where there's enough travel, leaving out certain places gives the very same day to learn from and
+  fill. That the command then writes the same minutes and reviews is only tested.
+- A gap is sent for review only if it has no valid filling. Gaps with only recorded travel between
+  them are judged as one.
 - Which gaps are sent for review follows from the rules and the diary alone, whatever the periods
   and groups.
 - The means of a set of diaries total exactly 1440.00, and each is less than 0.01 from the true
-  weighted mean of their minutes. The filled minutes are the nearest hundredth, or the mean if
-  that's less. Choosing each group's diaries, and turning their weights into whole numbers in the
-  same ratios, are only tested.
-- The fillings are weighed as the paths through a graph, and every one of those paths is a valid
-  filling. Where a review divides the day, no part that's weighed stops partway through a journey.
+  weighted mean of their minutes. `filled_minutes` is right to the nearest hundredth, but never more
+  than the mean. Choosing each group's diaries, and passing on their weights, are only tested.
+- The graph of fillings that the expected minutes are summed over has only valid ones. Where a
+  review divides the day, no part that's weighed stops partway through a journey. The fillings'
+  weights and the sums are only tested.
 - Each removal of an earlier run's report is synced to the disk. That a folder never mixes two runs
   is only tested.
 
-The proofs stop at the graph's paths, and don't cover their weights or the sums over them. They also
-don't rule out a run that stops at an internal error, before anything is written.
+The proofs don't rule out a run that stops at an internal error, before anything is written.
 
 **Checked on every diary,** before anything is written, by a check that's proved to ensure these
 things of the likeliest filling:
 - No recorded activity or place has changed.
 - Each filled activity is in a place where it can happen.
-- Wherever something was filled, there's the required travel from the wholly recorded place before
-  it to the one after it, and between any two places on the way.
-- No move from one place straight to the next has too little travel if any of it was filled in, even
-  by a certain or usual place, unless one of its slots is sent for review.
+- Each filled gap has the required travel, as defined above.
+- A move from one place straight to the next has the required travel if any part of it was filled
+  in, even by a certain or usual place. This leaves out a move with a slot that's sent for review.
 - A gap that's sent for review is left as it was, and every other gap is filled. So a gap with no
   valid filling can't escape review.
 
