@@ -79,3 +79,75 @@ added to example/sleepovers.csv, and run with example/sleepovers.json.
 6. **Activities that can happen anywhere are slow.** With 270 activities that are each allowed in
    all 8 places, 4,000 diaries take 63 s. README.md's times are for 1 to 3 places each, which it
    doesn't say.
+
+## 2027-01-09, a second look
+
+The code is the same as in the review above, so its findings stand. I found no wrong minutes or
+panic. There's one more small refusal of a valid path, and five more points for the owner.
+
+**Tried, where that review hadn't:**
+- 400 made-up surveys, with mixes of the options. Without `usual_places`, each gives the same summary
+  and reports as the build from before that field. No expected minutes change when I repeat a run,
+  shift the clock, reverse the diaries, scale the weights or add a diary with a gap. Reversing the
+  rules' lists moves them by at most 0.01. The ids and groups had quotes, commas and line breaks.
+- A known answer: 200,000 copies of one day, and that day with each row left out, or all of them.
+  With `--period 10 --by`, its minutes come back exactly. Days quite unlike it are filled too.
+- 250,000 diaries (8 s, 2.6 GB), a file of 5.8 GB, 977 groups, 1,000 places and 15 ways to travel.
+- Quotes and control characters in an ignored column, a pipe that stalls for 70 s, a held lock,
+  signals during the sums, and closed or full output streams.
+- Odd names for OUT, a linked OUT, a folder with a default ACL, and a folder, a pipe or a broken
+  link in a report's place.
+
+### Bugs
+
+The commands are run from the project's top, after `stet build -o tmp/daygaps`.
+
+**1. An output path with `..` after a folder that doesn't exist yet is refused.**
+
+    tmp/daygaps example/rules.json example/diaries.csv tmp/new/../res
+
+It should make the folders and write the reports, as it does for `tmp/new/res`, and as it does for
+this path after `mkdir -p`. Instead it exits with 3 and says `access is denied`, after
+`Limits: denied a read of "tmp/new/..", which package.stet doesn't list`. No permission is lacking.
+
+Bug 2 above is also wider than it says. A report that's a link to `/dev/null`, or to `../out/kept`
+within the same folder, stops the run in the same way.
+
+### For the owner to decide
+
+None of these breaks a written rule, but each could hurt a user.
+
+1. **A link that's meant to keep a report private is replaced by a public file.**
+
+       mkdir tmp/pub && mkdir -m 700 tmp/pub/private
+       ln -s private/likeliest.csv tmp/pub/likeliest.csv
+       tmp/daygaps example/rules.json example/diaries.csv tmp/pub
+
+   With a umask of 022, likeliest.csv is now a 644 file in tmp/pub, with no warning, and private/ is
+   empty. It's 600 only if the link's target already exists. A named pipe of mode 600 in its place
+   also becomes a 644 file. Should those count as earlier reports, or be refused?
+2. **Two stray quotes in an ignored column hide the rows between them.** Here they're ditto marks:
+
+       sed '1s/$/,note/; 2,$s/$/,/; 5s/$/"/; 9s/$/"/' example/diaries.csv > tmp/ditto.csv
+       tmp/daygaps example/rules.json tmp/ditto.csv tmp/ditto
+
+   That's valid CSV, in which four of ann's rows are part of a note. So her 12:00 to 18:10 is filled
+   as a gap, and her 510 minutes of work become 346.45, with exit 0 and no warning. A spreadsheet
+   would quote the marks properly, but someone typing the file might not.
+3. **In a diary with only places, one missing journey leaves the whole day blank.** Add these rows to
+   example/sleepovers.csv, and run it with example/sleepovers.json:
+
+       z,04:00,08:00,,home
+       z,08:00,12:00,,office
+       z,12:00,12:30,bus,
+       z,15:00,04:00,,home
+
+   1,410 minutes go for review, even those after the bus, which could be filled. Both rows of
+   review.csv say from home to home, and neither points to the move at 08:00.
+4. **Periods can take far more memory than README.md's table shows,** whose most is 1.7 GB. I used
+   16,000 diaries of random episodes, with 270 activities that are each allowed in all 8 places. They
+   take 350 MB with no option, 1.7 GB with `--period 120`, 3.3 GB with that and 20 groups, and 9.7 GB
+   with `--period 10`.
+5. **Two input rules are stricter than README.md says.** A journey of `20.0` or `12.5` minutes is
+   refused, with a clear message. And a no-break space isn't trimmed as a plain one is, so after an
+   id it makes a second diary that looks the same as the first, as in point 4 of the review above.
