@@ -800,14 +800,18 @@ test "a blank slot may still be filled with sleep away from its usual place" wit
 table kind_of(id: Str) -> Str {
   "diary" => "kind"
   "bo"    => "retired"
+  "stay"  => "retired"
   "di"    => "student"
   else    => "worker"
 }
 
+fn with_kinds(diaries: Str) -> Text {
+  diaries.lines().map(row => "{row},{kind_of(row.cut(',').0)}\n").join("")
+}
+
 test "usual places work with periods and groups" with scenarios {
   diaries = sleepover_diaries + rushed_diary
-  with_kinds = diaries.lines().map(row => "{row},{kind_of(row.cut(',').0)}\n").join("")
-  with_sleepovers(usual_sleep, with_kinds, () => {
+  with_sleepovers(usual_sleep, with_kinds(diaries), () => {
     expect run_command("{command} --period 120 --by kind")
       == CommandResult { stdout: rushed_summary + "Groups: 3, of which 1 with no complete diary\n" }
 
@@ -864,21 +868,150 @@ test "nobody is moved to a usual place without the required travel" with scenari
     """
   with_sleepovers(usual_sleep, sleepover_diaries + rows, () => {
     expect run_command(command) == CommandResult {
-      stdout: "Diaries: 6, of which 2 complete\nGaps: 4, of which 2 for review\n",
+      stdout: "Diaries: 6, of which 2 complete\nGaps: 4, of which 0 for review\n",
     }
 
-    expect read_file("out/review.csv") == """
-      diary,start,end,minutes,from,to,reason
-      ed,23:00,23:10,10,friend,home,the required travel doesn't fit
-      fay,22:50,23:00,10,friend,home,the required travel doesn't fit
-
-      """
+    expect_reviews([])
     expect rows_of("ed", "likeliest.csv") == """
       ed,04:00,23:00,tv,friend,recorded
-      ed,23:00,23:10,sleep,,review
-      ed,23:10,04:00,sleep,home,place_filled
+      ed,23:00,04:00,sleep,friend,place_filled
       """
     expect expected_minutes("ed") == "300.00 0.00 1140.00 0.00 0.00"
+    expect rows_of("fay", "likeliest.csv").ends_with("fay,23:00,04:00,sleep,friend,place_filled")
     expect rows_of("gus", "likeliest.csv").contains("gus,14:00,14:10,sleep,friend,place_filled")
+  })
+}
+
+// The header, and ann's and bo's complete diaries.
+fn sleepovers_and(rows: Str) -> Text {
+  sleepover_diaries.lines().filter(row => not row.starts_with("cy,")).join("\n") + "\n{rows}\n"
+}
+
+// Rows for someone who goes to a friend's for the evening, and watches tv there until this time.
+fn visit(id: Str, until: Str) -> Text {
+  """
+    {id},04:00,08:00,sleep,
+    {id},08:00,19:00,tv,home
+    {id},19:00,19:20,bus,
+    {id},19:20,{until},tv,friend
+    {id},23:00,04:00,sleep,
+
+    """
+}
+
+// The diary's likeliest day is its morning at home, its visit, and then these rows.
+fn expect_visit(id: Str, until: Str, rows: [Str]) {
+  start = [
+    "04:00,08:00,sleep,home,place_filled",
+    "08:00,19:00,tv,home,recorded",
+    "19:00,19:20,bus,,recorded",
+    "19:20,{until},tv,friend,recorded",
+  ]
+  expect rows_of(id, "likeliest.csv")
+    == start.map(row => "{id},{row}\n").join("") + rows.map(row => "{id},{row}").join("\n")
+}
+
+const night_at_friend = "23:00,04:00,sleep,friend,place_filled"
+const two_gaps_summary = "Diaries: 4, of which 2 complete\nGaps: 2, of which 0 for review\n"
+
+test "someone who stays over sleeps at the friend's all night" with scenarios {
+  with_sleepovers(usual_sleep, sleepovers_and(visit("stay", "23:00")), () => {
+    expect run_command(command) == CommandResult {
+      stdout: "Diaries: 3, of which 2 complete\nGaps: 1, of which 0 for review\n",
+    }
+
+    expect_reviews([])
+    expect_usual_sleep(sleepovers_and(""))
+    expect_visit("stay", "23:00", [night_at_friend])
+    expect expected_minutes("stay") == "540.00 0.00 880.00 0.00 20.00"
+  })
+}
+
+test "so does someone who wakes up there, or has a nap there" with scenarios {
+  rows = """
+    wake,04:00,08:00,sleep,
+    wake,08:00,09:00,eat,friend
+    wake,09:00,09:20,bus,
+    wake,09:20,22:30,tv,home
+    wake,22:30,04:00,sleep,
+    nap,04:00,14:00,tv,friend
+    nap,14:00,15:00,sleep,
+    nap,15:00,04:00,tv,friend
+    """
+  with_sleepovers(usual_sleep, sleepovers_and(rows), () => {
+    expect run_command(command) == CommandResult { stdout: two_gaps_summary }
+    expect_reviews([])
+    expect rows_of("wake", "likeliest.csv") == """
+      wake,04:00,08:00,sleep,friend,place_filled
+      wake,08:00,09:00,eat,friend,recorded
+      wake,09:00,09:20,bus,,recorded
+      wake,09:20,22:30,tv,home,recorded
+      wake,22:30,04:00,sleep,home,place_filled
+      """
+    expect rows_of("nap", "likeliest.csv").contains("nap,14:00,15:00,sleep,friend,place_filled")
+    expect expected_minutes("wake") == "570.00 60.00 790.00 0.00 20.00"
+    expect expected_minutes("nap") == "60.00 0.00 1380.00 0.00 0.00"
+  })
+}
+
+test "a blank before sleep leads home only if it's long enough for the journey" with scenarios {
+  rows = visit("short", "22:50") + visit("enough", "22:40")
+  with_sleepovers(usual_sleep, sleepovers_and(rows), () => {
+    expect run_command(command) == CommandResult { stdout: two_gaps_summary }
+    expect_reviews([])
+    expect_visit("short", "22:50", ["22:50,23:00,tv,friend,filled", night_at_friend])
+    expect_visit("enough", "22:40", [
+      "22:40,23:00,bus,,filled", "23:00,04:00,sleep,home,place_filled",
+    ])
+    expect expected_minutes("short") == "540.29 0.00 879.71 0.00 20.00"
+    expect expected_minutes("enough") == "540.00 0.00 860.00 0.00 40.00"
+  })
+}
+
+test "a stretch that can't have all its usual places is filled or reviewed without any"
+    with scenarios {
+  rows = visit("both", "21:00") + """
+    both,21:00,22:00,eat,
+    late,04:00,07:30,sleep,
+    late,07:30,08:00,bus,
+    late,08:00,22:00,work,
+    late,22:00,04:00,sleep,
+    """
+  with_sleepovers(`{ "sleep": "home", "eat": "home" }`, sleepovers_and(rows), () => {
+    expect run_command(command) == CommandResult {
+      stdout: "Diaries: 4, of which 2 complete\nGaps: 2, of which 1 for review\n",
+    }
+
+    expect read_file("out/review.csv")
+      == "diary,start,end,minutes,from,to,reason\n"
+        + "late,22:00,04:00,360,office,,the required travel doesn't fit\n"
+    expect_visit("both", "21:00", [
+      "21:00,22:00,eat,friend,place_filled",
+      "22:00,23:00,sleep,friend,filled",
+      night_at_friend,
+    ])
+    expect rows_of("late", "likeliest.csv") == """
+      late,04:00,07:30,sleep,home,place_filled
+      late,07:30,08:00,bus,,recorded
+      late,08:00,22:00,work,office,place_filled
+      late,22:00,04:00,sleep,,review
+      """
+    expect expected_minutes("both") == "581.45 74.66 760.60 0.00 23.29"
+    expect expected_minutes("late") == "570.00 0.00 0.00 840.00 30.00"
+  })
+}
+
+test "nights away are the same with periods and groups" with scenarios {
+  diaries = sleepovers_and(visit("stay", "23:00") + visit("short", "22:50").trim())
+  with_sleepovers(usual_sleep, with_kinds(diaries), () => {
+    expect run_command("{command} --period 120 --by kind") == CommandResult {
+      stdout: two_gaps_summary + "Groups: 2, of which 0 with no complete diary\n",
+    }
+
+    expect_reviews([])
+    expect_visit("stay", "23:00", [night_at_friend])
+    expect_visit("short", "22:50", ["22:50,23:00,tv,friend,filled", night_at_friend])
+    expect expected_minutes("stay") == "540.00 0.00 880.00 0.00 20.00"
+    expect expected_minutes("short") == "540.06 0.00 879.94 0.00 20.00"
   })
 }
