@@ -25,6 +25,10 @@ def is_known(rules, slot):
     return all(slot) or slot[0] in rules.modes
 
 
+def keeps(written, slot):
+    return written[0] in ("", slot[0]) and written[1] in ("", slot[1])
+
+
 def clock(rules, time):
     return "%02d:%02d" % divmod((time + rules.start) % 144 * 10, 60)
 
@@ -61,15 +65,20 @@ def make_day(rng, rules, gaps):
 
 
 def with_given_places(rules, day):
-    """An activity with one place goes by the certain places alone, and others by the usual too."""
-    certain = {name: places[0] for name, places in rules.activities.items() if len(places) == 1}
-    by_certain = with_places(rules, day, certain)
-    by_usual = with_places(rules, day, certain | rules.usual)
-    return [(by_certain if slot[0] in certain else by_usual)[time] for time, slot in enumerate(day)]
+    """Certain places come first. Then each stretch gets all its usual places, or none of them."""
+    day = with_certain_places(rules, day)
+    usual = [(activity, place or rules.usual.get(activity, "")) for activity, place in day]
+    any_habits = Habits(rules, [])
+    possible = {
+        time for times in stretches_of(day) if weigh(rules, any_habits, day, times, only=usual)
+        for time in times
+    }
+    return [usual[time] if time in possible else slot for time, slot in enumerate(day)]
 
 
-def with_places(rules, day, place_of):
-    """Gives an activity its place, unless a move to it or from it would be too quick."""
+def with_certain_places(rules, day):
+    """Gives an activity its only place, unless a move to it or from it would be too quick."""
+    place_of = {name: places[0] for name, places in rules.activities.items() if len(places) == 1}
     places = [place or place_of.get(activity, "") for activity, place in day]
     stops = [time for time, (activity, _) in enumerate(day) if activity not in rules.modes]
     rushed = set()
@@ -159,16 +168,16 @@ State = namedtuple("State", "slot length began place travelled has_filled")
 def weigh(rules, habits, day, times, only=None):
     """Returns the heaviest valid filling's weight and the mean minutes, or None if there isn't one.
 
-    With `only`, it weighs just that filling.
+    With `only`, it weighs just the fillings that have that day's activities and places.
     """
     # For each state: its fillings' total weight, the heaviest one's, and their weighted minutes.
     states = {State(None, 0, 0, "", 0, False): (Decimal(1), Decimal(1), Counter())}
     for time in times:
         recorded, following = day[time], {}
         choices = [recorded] if is_known(rules, recorded) else [
-            slot for slot in allowed(rules)
-            if recorded[0] in ("", slot[0]) and recorded[1] in ("", slot[1])
+            slot for slot in allowed(rules) if keeps(recorded, slot)
         ]
+        choices = [slot for slot in choices if not only or keeps(only[time], slot)]
         for state, (total, heaviest, minutes) in states.items():
             has_filled = state.has_filled or not is_known(rules, recorded)
             stop = Decimal(1)
@@ -177,7 +186,7 @@ def weigh(rules, habits, day, times, only=None):
             for slot in choices:
                 activity, place = slot
                 required = rules.minutes[state.place][place] if state.place and place else 0
-                if (has_filled and state.travelled < required) or (only and only[time] != slot):
+                if has_filled and state.travelled < required:
                     continue
                 if slot == state.slot:
                     chance, length, began = 1 - stop, state.length + 1, state.began
@@ -201,12 +210,16 @@ def weigh(rules, habits, day, times, only=None):
     return max(heaviest), {name: each / whole for name, each in sum(minutes, Counter()).items()}
 
 
+def stretches_of(day):
+    """The times from each wholly recorded place, or end of the day, to the next."""
+    ends = sorted({0, 143} | {time for time in range(144) if all(day[time])})
+    return [range(first, last + 1) for first, last in zip(ends, ends[1:])]
+
+
 def unexplained_times(rules, habits, day):
     """The times between two wholly recorded places, or ends of the day, that nothing connects."""
-    ends = sorted({0, 143} | {time for time in range(144) if all(day[time])})
-    stretches = [range(first, last + 1) for first, last in zip(ends, ends[1:])]
     return {
-        time for times in stretches if weigh(rules, habits, day, times) is None
+        time for times in stretches_of(day) if weigh(rules, habits, day, times) is None
         for time in times if not all(day[time])
     }
 
@@ -259,6 +272,7 @@ def check_day(rules, habits, day, minutes, likeliest, reviewed):
         if not is_unexplained:
             times = list(times)
             heaviest, means = weigh(rules, habits, day, times)
+            assert all(is_known(rules, likeliest[time]) for time in times)
             weight, _ = weigh(rules, habits, day, times, only=likeliest)
             assert abs(weight / heaviest - 1) < 1e-9
             expected.update(means)
@@ -270,7 +284,7 @@ def check_day(rules, habits, day, minutes, likeliest, reviewed):
 def check_harm(rules, recorded, likeliest):
     """Nothing that was written changes, and no move that was filled in lacks its travel."""
     for written, slot in zip(recorded, likeliest):
-        assert written[0] in ("", slot[0]) and written[1] in ("", slot[1])
+        assert keeps(written, slot)
     stops = [time for time, (activity, _) in enumerate(likeliest) if activity not in rules.modes]
     for start, end in zip(stops, stops[1:]):
         origin, destination = likeliest[start][1], likeliest[end][1]
@@ -353,3 +367,8 @@ for seed in range(int(sys.argv[1]) if len(sys.argv) > 1 else 30):
             days[id] += [(activity, rng.choice(["", "", place]))] * len(list(run))
     options = [(None, False), (period, False), (None, True), (period, True)][seed % 4]
     check_survey(seed, rng, rules._replace(usual=usual), days, *options)
+
+    # Usual places never change a review.
+    reviews = read("review.csv")
+    run_program(rng, rules, days, dict.fromkeys(days, ""), dict.fromkeys(days, ""), [])
+    assert sorted(reviews, key=str) == sorted(read("review.csv"), key=str), seed
