@@ -2,13 +2,7 @@
 
 ## Open questions about the spec
 
-**What should happen where someone can't have reached the usual place?** Say that a diary has tv at
-a friend's until 23:00, and then sleep with no place. The ticket on usual places puts all that sleep
-at home, but that writes in a move with no travel, which rules 3 and 8 forbid. So the slot from
-23:00 gets no place and goes for review, as with a certain place, and the rest of the night is at
-home. If there's a blank of ten minutes before the sleep, too short for the journey, the blank goes
-for review. Without `usual_places`, both nights can be filled at the friend's, with no review. Should
-such a night be filled that way, though it then wouldn't have its usual place?
+None.
 
 ## Rules that must always hold
 
@@ -29,6 +23,8 @@ such a night be filled that way, though it then wouldn't have its usual place?
 11. No option changes which fillings are valid, or which gaps go for review.
 12. A place that a person wrote is never replaced by a usual one.
 13. Rules without `usual_places` give the same summary and reports as before there was such a field.
+14. A usual place is never given where the person can't have reached it or left it in time, and
+    `usual_places` never changes which gaps go for review.
 
 ## Other rules
 
@@ -43,11 +39,10 @@ such a night be filled that way, though it then wouldn't have its usual place?
   recorded travel, has a place, recorded or certain, and the travel in between is too little. That
   one slot stays a gap, and goes for review. Its certain place still counts when its neighbors are
   judged.
-- A slot with an activity and no place is given the activity's *usual* place, if the rules name one,
-  and is then treated like one with a certain place. A slot with no activity never is.
-- A usual place is withheld like a certain one, and there a neighbor's usual place counts too, even
-  if it's withheld. That one slot stays a gap. It's filled in any of its activity's places if it has
-  a valid filling, and otherwise goes for review.
+- *Usual* places are given after the certain ones, to slots with an activity and no place. Each
+  stretch between two slots that then have both, or an end of the day, is judged alone. It gets all
+  its usual places if it has a valid filling with them all, and otherwise none. A slot that gets one
+  is treated like one with a certain place.
 - A neighbor's usual place never withholds a certain one. An activity's only place is certain, even
   if it's also named as usual.
 - Any other half-recorded slot is part of a gap, so its diary isn't complete, and isn't learned

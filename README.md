@@ -112,13 +112,11 @@ key has to be an activity that isn't travel, and its value one of that activity'
 
 That finds 2 of the 3 diaries complete, where without the field none is.
 
-**A usual place may be given even if the person can't have reached it, so check review.csv.** The
-exception for certain places applies here too, and a neighbor's usual place counts as its place. So
-after tv at a friend's until 23:00, sleep with no place is at home from 23:10, with no travel, and
-just the slot before that is sent for review. Such a slot is filled instead if it has a valid
-filling, as a ten-minute nap in the middle of the visit does. A gap that leaves too little time to
-reach a usual place is sent for review too. If the person stayed the night, write that place in
-their diary.
+Usual places are given after the certain ones, a stretch at a time. A stretch lies between two slots
+that have both an activity and a place, or reaches to an end of the day. If it has a valid filling
+with all its usual places, it gets them all. Otherwise it gets none, and is filled or sent for
+review as it would be without the field. So after tv at a friend's until 23:00, sleep with no place
+is at the friend's. After a blank that's long enough for the journey, it's at home.
 
 ## What you get
 
@@ -173,16 +171,17 @@ can happen, and has the required travel. That means between any two places on th
 slot before the gap that has both an activity and a place to the first such slot after it.
 [src/validity.stet](src/validity.stet) says that exactly.
 
-**Once a certain or usual place is given, it counts as recorded.** So a gap may be sent for review
-only because of a usual place. And nothing is promised about travel across a slot that's sent for
-review: the place that's given on one side of it may be out of reach from the other.
+**Once a certain or usual place is given, it counts as recorded.** Nothing is promised about travel
+across a slot that's sent for review: a certain place on one side of it may be out of reach from the
+other.
 
 **Proved,** for any rules and diaries. Reading them and writing the reports are only tested.
 - A day's expected minutes and the minutes left blank total exactly twenty-four hours, and no
   activity gets fewer minutes than were recorded for it.
-- A slot is given its certain or usual place unless there's too little travel between it and the
-  place just before or after it. Giving places changes nothing else, and replaces nothing that the
-  person wrote.
+- A slot is given its certain place unless there's too little travel between it and the place just
+  before or after it. It's given its usual place exactly when its stretch has a valid filling with
+  all its usual places. Giving places changes nothing else, and replaces nothing that the person
+  wrote.
 - Rules with no usual places give just the certain ones.
 - Where there's enough travel, leaving out certain places gives the very same day to learn from and
   fill. That the command then writes the same minutes and reviews is only tested.

@@ -4,48 +4,60 @@ import ./gaps { is_between_anchors }
 import ./rules { Rules }
 import ./soundness { fills_allowed_places, fills_required_travel, keeps_what_was_recorded }
 import ./travel
+import ./usual_places { has_usual_places, with_usual_places }
 
 part proofs/certainty
 
-// Which places count, besides the recorded ones: just the certain ones, or the usual ones too.
-type Trust = certain | usual
+// Returns the day as if its certain places had been recorded, and then its usual ones. A usual
+// place is only a guess, so it never costs a neighbor its certain one.
+pub fn with_given_places(rules: Rules, recorded: Day) -> Day {
+  claim has_given_places(rules, recorded, result)
 
-// The place that a slot has, recorded or trusted.
-spec fn trusted_place(rules: Rules, trust: Trust, slot: Slot) -> PlaceId? {
+  // A place that a person wrote is never replaced, and nor is anything else that they wrote.
+  claim keeps_what_was_recorded(recorded, result)
+
+  with_usual_places(rules, with_certain_places(rules, recorded))
+}
+
+spec fn has_given_places(rules: Rules, recorded: Day, given: Day) -> Bool {
+  any certain: Day {
+    has_certain_places(rules, recorded, certain) and has_usual_places(rules, certain, given)
+  }
+}
+
+// The place that a slot has, recorded or certain.
+spec fn sure_place(rules: Rules, slot: Slot) -> PlaceId? {
   match slot {
     :known(:at(_, place)) | :only_place(place) => place
     :only_activity(activity) => {
       rule = try rules.activities.get(activity)
-      if rule.places.size == 1 { return rule.places[0] }
-      if trust is :usual { rule.usual_place } else { none }
+      if rule.places.size == 1 { rule.places[0] } else { none }
     }
     :known(:travel(_)) | :blank => none
   }
 }
 
 // These two slots have places, and all that's between them is travel, but less than they require.
-spec fn is_short_move(rules: Rules, trust: Trust, day: Day, earlier: Int, later: Int) -> Bool {
+spec fn is_short_move(rules: Rules, day: Day, earlier: Int, later: Int) -> Bool {
   0 <= earlier < later < day.size
     and (every between in earlier + 1..later { day[between] is :known(:travel(_)) })
-    and trusted_place(rules, trust, day[earlier]) is some(from)
-    and trusted_place(rules, trust, day[later]) is some(to)
+    and sure_place(rules, day[earlier]) is some(from)
+    and sure_place(rules, day[later]) is some(to)
     and later - earlier - 1 < rules.journeys.required(from, to)
 }
 
-spec fn ends_short_move(rules: Rules, trust: Trust, day: Day, time: Int) -> Bool {
+spec fn ends_short_move(rules: Rules, day: Day, time: Int) -> Bool {
   any other in 0..day.size {
-    is_short_move(rules, trust, day, other, time) or is_short_move(rules, trust, day, time, other)
+    is_short_move(rules, day, other, time) or is_short_move(rules, day, time, other)
   }
 }
 
-// Each certain or usual place is given unless it's at one end of a short move, and nothing else
-// changes.
-spec fn has_given_places(rules: Rules, recorded: Day, given: Day) -> Bool {
+// Each certain place is given unless it's at one end of a short move, and nothing else changes.
+spec fn has_certain_places(rules: Rules, recorded: Day, given: Day) -> Bool {
   every time, slot in recorded {
-    trust: Trust = if trusted_place(rules, :certain, slot) is none { :usual } else { :certain }
     if slot is :only_activity(activity)
-        and trusted_place(rules, trust, slot) is some(place)
-        and not ends_short_move(rules, trust, recorded, time) {
+        and sure_place(rules, slot) is some(place)
+        and not ends_short_move(rules, recorded, time) {
       given[time] == :known(:at(activity, place))
     } else {
       given[time] == slot
@@ -53,22 +65,15 @@ spec fn has_given_places(rules: Rules, recorded: Day, given: Day) -> Bool {
   }
 }
 
-// Returns the day as if its certain and usual places had been recorded. A slot whose place would
-// make an impossible move is left as it is, so it stays a gap.
-pub fn with_given_places(rules: Rules, recorded: Day) -> Day {
-  claim has_given_places(rules, recorded, result)
-
-  // A place that a person wrote is never replaced, and nor is anything else that they wrote.
-  claim keeps_what_was_recorded(recorded, result)
+// A slot whose place would make an impossible move is left as it is, so it stays a gap.
+fn with_certain_places(rules: Rules, recorded: Day) -> Day {
+  claim has_certain_places(rules, recorded, result)
 
   var given = copy recorded
   for time, slot in recorded {
     :only_activity(activity) = slot else continue
-
-    // A usual place is only a guess, so it never costs a neighbor its certain one.
-    trust: Trust = if rules.activities[activity].places.size == 1 { :certain } else { :usual }
-    place = place_of(rules, trust, slot) else continue
-    if not is_beside_short_move(rules, trust, recorded, time) {
+    place = place_of(rules, slot) else continue
+    if not is_beside_short_move(rules, recorded, time) {
       given[time] = :known(:at(activity, place))
     }
   }
@@ -76,28 +81,25 @@ pub fn with_given_places(rules: Rules, recorded: Day) -> Day {
   given
 }
 
-// The slot's place, whether recorded or trusted.
-fn place_of(rules: Rules, trust: Trust, slot: Slot) -> PlaceId? {
+// The slot's place, whether recorded or certain.
+fn place_of(rules: Rules, slot: Slot) -> PlaceId? {
   :only_activity(activity) = slot else return slot.place()
-  rule = rules.activities[activity]
-  if rule.places is [only] { return only }
-  if trust is :usual { rule.usual_place } else { none }
+  if rules.activities[activity].places is [only] { only } else { none }
 }
 
 // Looks each way, past any recorded travel, to the first other slot.
-fn is_beside_short_move(rules: Rules, trust: Trust, recorded: Day, time: Size) -> Bool {
-  claim result == ends_short_move(rules, trust, recorded, time)
+fn is_beside_short_move(rules: Rules, recorded: Day, time: Size) -> Bool {
+  claim result == ends_short_move(rules, recorded, time)
 
   before = recorded[..time].find_last_where(slot => slot is not :known(:travel(_)))
   travel_after = recorded[time + 1..].find_where(slot => slot is not :known(:travel(_)))
-  (before is some(start) and lacks_travel(rules, trust, recorded, start, time))
-    or (travel_after is some(slots)
-      and lacks_travel(rules, trust, recorded, time, time + 1 + slots))
+  (before is some(start) and lacks_travel(rules, recorded, start, time))
+    or (travel_after is some(slots) and lacks_travel(rules, recorded, time, time + 1 + slots))
 }
 
 // Whether these two slots have places that require more travel than there are slots between them.
-fn lacks_travel(rules: Rules, trust: Trust, recorded: Day, earlier: Size, later: Size) -> Bool {
-  from = place_of(rules, trust, recorded[earlier]) else return false
-  to = place_of(rules, trust, recorded[later]) else return false
+fn lacks_travel(rules: Rules, recorded: Day, earlier: Size, later: Size) -> Bool {
+  from = place_of(rules, recorded[earlier]) else return false
+  to = place_of(rules, recorded[later]) else return false
   later - earlier - 1 < rules.journeys.slots[from][to]
 }

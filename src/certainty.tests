@@ -1,6 +1,5 @@
 import random
 import ./completion { complete }
-import ./model { Model }
 import ./oracle { valid_fillings }
 import ./samples { day_of, example_rules, rules_json, slots_of }
 import ./worlds { World, anchor_at, far_world, random_world }
@@ -48,7 +47,7 @@ fn given_usual(letters: Str) -> Day {
 }
 
 test "an activity is given its usual place, even beside a gap or at an end of the day" {
-  expect given_usual("LbfbE") == day_of("gbfbo") and given_usual("L.E") == day_of("g.o")
+  expect given_usual("LbfbE") == day_of("gbfbo") and given_usual("L...E") == day_of("g...o")
   expect given_usual("sLs") == day_of("sgs") and given_usual("bEb") == day_of("bob")
 }
 
@@ -56,15 +55,24 @@ test "a written place is kept, and a slot with no activity is given nothing" {
   expect given_usual("elH.Pz") == day_of("elH.Pz")
 }
 
-test "a usual place is withheld at each end of a move with too little travel" {
-  expect given_usual("sEEEs") == day_of("sEoEs") and given_usual("sbbEE") == day_of("sbbEo")
-  expect given_usual("HEEEbbH") == day_of("HEoEbbH")
-  expect given_usual("LLbbEE") == day_of("gLbbEo")
+test "a stretch with too little travel for one of its usual places gets none of them" {
+  for letters in ["sEEEs", "sbbEE", "HEEEbbH", "LLbbEE", "s..EE", "L.E", "sL.bEw"] {
+    expect given_usual(letters) == day_of(letters)
+  }
+}
+
+test "each stretch is judged alone, and may use its blanks for travel" {
+  expect given_usual("sEEsLs.b.EE") == day_of("sEEsgs.b.oo")
+  expect given_usual("LLsEE") == day_of("ggsEE")
+}
+
+test "a stretch that has no valid filling gets no usual place, even one that's in reach" {
+  expect given_usual("sLH.w") == day_of("sLH.w")
 }
 
 test "a usual place gives way to a certain one, even if that's withheld or named as usual" {
-  expect given_usual("SSEE") == day_of("ssEo") and given_usual("WWLL") == day_of("wwLg")
-  expect given_usual("wSEE") == day_of("wSEo") and given_usual("SSWW") == day_of("sSWw")
+  expect given_usual("SSEE") == day_of("ssEE") and given_usual("WWLL") == day_of("wwLL")
+  expect given_usual("wSEE") == day_of("wSEE") and given_usual("SSWW") == day_of("sSWw")
 }
 
 // A few slots that aren't anchors, with about the recorded travel that a move may require.

@@ -2,7 +2,7 @@
 import ./day { Day, Doing, PlaceId, Slot, Span, slots_per_day, whole_day }
 import ./rules { Rules }
 import ./travel { Journeys, Owed, is_too_soon }
-import ./validity { fits, has_no_valid_filling, is_stretch, is_valid }
+import ./validity { fits, has_no_valid_filling, is_possible, is_stretch }
 
 part proofs/gaps
 
@@ -63,19 +63,22 @@ pub table Reason | text: Str {
   no_travel      | "the required travel doesn't fit"
 }
 
-// Returns why a stretch has no valid filling, or none if it has one.
+// Returns why a stretch has no valid filling, or none if it has one. Some of its slots may have
+// been given places to try, and then the moves between those need their travel too.
 pub fn obstacle(rules: Rules, stretch: [Slot]) -> Reason? {
-  proved require is_stretch(stretch)
-  claim if result is not none { has_no_valid_filling(rules, stretch) }
+  claim (result is none) == any filled: List<Slot> { is_possible(rules, stretch, filled) }
+  claim if result is not none and is_stretch(stretch) { has_no_valid_filling(rules, stretch) }
 
   var reachable = Set.of([rules.journeys.nothing_owed()])
   for time, slot in stretch {
     invariant misses_no_filling(rules, stretch, time, reachable)
+    invariant has_only_fillings(rules, stretch[..time], reachable) and not reachable.is_empty()
 
     choices = one_for_each_place(rules.choices(slot))
     if choices.is_empty() { return :no_activity }
     next = step_each(rules.journeys, reachable, choices)
     proof still_misses_none(rules, stretch, time, reachable, choices, next)
+    proof still_has_only_fillings(rules, stretch, time, reachable, choices, next)
     reachable = next
     if reachable.is_empty() { return :no_travel }
   }
@@ -86,6 +89,7 @@ pub fn obstacle(rules: Rules, stretch: [Slot]) -> Reason? {
 // Returns all that may be owed after one more slot.
 fn step_each(journeys: Journeys, reachable: Set<Owed>, choices: [Doing]) -> Set<Owed> {
   claim has_each_step(journeys, reachable, choices, result)
+  claim has_only_steps(journeys, reachable, choices, result)
 
   var next = Set<Owed>()
   for owed in reachable {
@@ -102,6 +106,8 @@ fn one_for_each_place(doings: [Doing]) -> List<Doing> {
   claim every doing in doings {
     any kept in result { travels_alike(kept, doing) }
   }
+
+  claim every kept in result { doings.has(kept) }
 
   Map.of(doings, doing => (Slot.known(doing).place(), doing)).values()
 }

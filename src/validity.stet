@@ -49,3 +49,10 @@ pub spec fn is_valid(rules: Rules, recorded: [Slot], filled: [Slot]) -> Bool {
 pub spec fn has_no_valid_filling(rules: Rules, recorded: [Slot]) -> Bool {
   every filled: List<Slot> { not is_valid(rules, recorded, filled) }
 }
+
+// The filling fits these slots, and every move in it has its travel, even one that was recorded.
+pub spec fn is_possible(rules: Rules, slots: [Slot], filled: [Slot]) -> Bool {
+  filled.size == slots.size
+    and (every time, slot in filled { slot is :known(doing) and fits(rules, slots[time], doing) })
+    and rules.journeys.has_required_travel(filled)
+}

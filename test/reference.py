@@ -70,7 +70,9 @@ def with_given_places(rules, day):
     usual = [(activity, place or rules.usual.get(activity, "")) for activity, place in day]
     any_habits = Habits(rules, [])
     possible = {
-        time for times in stretches_of(day) if weigh(rules, any_habits, day, times, only=usual)
+        time for times in stretches_of(day)
+        if any(usual[time] != day[time] for time in times)
+        and weigh(rules, any_habits, day, times, only=usual)
         for time in times
     }
     return [usual[time] if time in possible else slot for time, slot in enumerate(day)]

@@ -151,10 +151,10 @@ for row in read("means.csv"):
 assert day_totals == {group: 1440 for group in wholes}
 
 usual = {activity: places[-1] for activity, places in allowed.items()}
-known = truth | {"rushed": recorded["rushed"]}
+rushed = {"rushed": recorded["rushed"]}  # It's only rushed if its places are written.
 write_inputs({
     id: [(activity, "" if place == usual.get(activity) else place) for activity, place in day]
-    for id, day in known.items()
-}, usual_places=usual)
+    for id, day in truth.items()
+} | rushed, usual_places=usual)
 run("--period", "120", "--by", "group", "--weight", "weight")
-assert read_likeliest() == known
+assert read_likeliest() == truth | rushed

@@ -14,27 +14,25 @@ pub proof fn leaving_out_changes_nothing(
   require every time, slot in partial {
     slot == full[time]
       or (slot is :only_activity(activity)
-        and trusted_place(rules, :certain, slot) is some(place)
+        and sure_place(rules, slot) is some(place)
         and full[time] == :known(:at(activity, place))
-        and not ends_short_move(rules, :certain, full, time))
+        and not ends_short_move(rules, full, time))
   }
 
   claim from_partial == from_full
+
+  prove every of_full: Day, of_partial: Day {
+    if has_certain_places(rules, full, of_full) and has_certain_places(rules, partial, of_partial) {
+      of_full == of_partial
+    }
+  }
 }
 
 // Without usual places, the day that's learned from and filled has just its certain places.
 pub proof fn only_certain_places_without_usual_ones(rules: Rules, recorded: Day, given: Day) {
   require has_given_places(rules, recorded, given)
   require every activity in rules.activities { activity.usual_place is none }
-  claim every time, slot in recorded {
-    if slot is :only_activity(activity)
-        and trusted_place(rules, :certain, slot) is some(place)
-        and not ends_short_move(rules, :certain, recorded, time) {
-      given[time] == :known(:at(activity, place))
-    } else {
-      given[time] == slot
-    }
-  }
+  claim has_certain_places(rules, recorded, given)
 }
 
 // `complete` takes the given day for the recorded one. What it ensures of that day also holds of
@@ -85,8 +83,19 @@ proof fn no_move_is_filled_too_soon(
 
   if not is_filled_too_soon(rules, recorded, filled, earlier, later) { return }
   if every time in earlier..later + 1 { filled[time] == given[time] } {
-    // Only certain and usual places were filled in, and a short move would have stopped that.
-    prove is_short_move(rules, :usual, recorded, earlier, later)
+    // Only certain and usual places were filled in, and neither is given at the end of a short
+    // move.
+    prove every certain: Day {
+      not (has_certain_places(rules, recorded, certain) and has_usual_places(rules, certain, given))
+    } by {
+      if has_certain_places(rules, recorded, certain) and has_usual_places(rules, certain, given) {
+        if given[earlier] == certain[earlier] and given[later] == certain[later] {
+          prove is_short_move(rules, recorded, earlier, later)
+        } else {
+          usual_places.usual_move_has_its_travel(rules, certain, given, earlier, later)
+        }
+      }
+    }
   } else {
     // The move is within a stretch that was filled, and so has its travel.
     span = Span { start: anchor_before(given, earlier), end: anchor_after(given, later) + 1 }

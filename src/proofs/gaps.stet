@@ -1,9 +1,9 @@
 part of gaps
 
-// Whatever a valid filling owes at this time is among what's reachable.
+// Whatever a possible filling owes at this time is among what's reachable.
 spec fn misses_no_filling(rules: Rules, stretch: [Slot], time: Int, reachable: Set<Owed>) -> Bool {
   every filled: List<Slot> {
-    if is_valid(rules, stretch, filled) {
+    if is_possible(rules, stretch, filled) {
       any owed in reachable { rules.journeys.is_owed(owed, filled, time) }
     }
   }
@@ -17,7 +17,7 @@ proof fn still_misses_none(
   choices: [Doing],
   next: Set<Owed>,
 ) {
-  require is_stretch(stretch) and 0 <= time < stretch.size
+  require 0 <= time < stretch.size
   require misses_no_filling(rules, stretch, time, reachable)
   require every doing: Doing {
     if fits(rules, stretch[time], doing) {
@@ -29,11 +29,10 @@ proof fn still_misses_none(
   claim misses_no_filling(rules, stretch, time + 1, next)
 
   prove every filled: List<Slot> {
-    if is_valid(rules, stretch, filled) {
+    if is_possible(rules, stretch, filled) {
       any after in next { rules.journeys.is_owed(after, filled, time + 1) }
     }
   } by {
-    validity.valid_stretch_has_its_travel(rules, stretch, filled)
     prove every owed in reachable {
       if rules.journeys.is_owed(owed, filled, time) {
         any after in next { rules.journeys.is_owed(after, filled, time + 1) }
@@ -41,6 +40,41 @@ proof fn still_misses_none(
     } by {
       travel.is_never_too_soon(rules.journeys, filled, time, owed)
     }
+  }
+}
+
+// Whatever is reachable after these slots is what some possible filling of them owes.
+spec fn has_only_fillings(rules: Rules, slots: [Slot], reachable: Set<Owed>) -> Bool {
+  every owed in reachable {
+    any filled: List<Slot> {
+      is_possible(rules, slots, filled) and rules.journeys.leads_to(filled, owed)
+    }
+  }
+}
+
+proof fn still_has_only_fillings(
+  rules: Rules,
+  stretch: [Slot],
+  time: Int,
+  reachable: Set<Owed>,
+  choices: [Doing],
+  next: Set<Owed>,
+) {
+  require 0 <= time < stretch.size and has_only_fillings(rules, stretch[..time], reachable)
+  require every doing in choices { fits(rules, stretch[time], doing) }
+  require has_only_steps(rules.journeys, reachable, choices, next)
+  claim has_only_fillings(rules, stretch[..time + 1], next)
+
+  prove every owed in reachable, doing in choices, after in next, filled: List<Slot> {
+    if is_possible(rules, stretch[..time], filled)
+        and rules.journeys.leads_to(filled, owed)
+        and not is_too_soon(owed, doing)
+        and rules.journeys.follows(owed, doing, after) {
+      is_possible(rules, stretch[..time + 1], filled + [Slot.known(doing)])
+        and rules.journeys.leads_to(filled + [Slot.known(doing)], after)
+    }
+  } by {
+    travel.one_more_slot(rules.journeys, filled, owed, doing, after)
   }
 }
 
@@ -60,5 +94,18 @@ spec fn has_each_step(
 ) -> Bool {
   every owed in from, doing in choices {
     is_too_soon(owed, doing) or any after in to { journeys.follows(owed, doing, after) }
+  }
+}
+
+spec fn has_only_steps(
+  journeys: Journeys,
+  from: Set<Owed>,
+  choices: [Doing],
+  to: Set<Owed>,
+) -> Bool {
+  every after in to {
+    any owed in from, doing in choices {
+      not is_too_soon(owed, doing) and journeys.follows(owed, doing, after)
+    }
   }
 }

@@ -51,3 +51,53 @@ pub proof fn move_has_its_travel(journeys: Journeys, slots: [Slot], earlier: Int
     journeys.required(from, to) <= later - earlier - 1
   }
 }
+
+// Someone can have got through these slots, and then owes this.
+pub spec fn Journeys.leads_to(self, slots: [Slot], owed: Owed) -> Bool {
+  @has_required_travel(slots)
+    and @is_owed(owed, slots, slots.size)
+    and every to in 0..owed.size, earlier in 0..slots.size {
+      @shortfall(slots, earlier, slots.size, to) <= owed[to]
+    }
+}
+
+proof fn debt_ignores_what_follows(
+  journeys: Journeys,
+  slots: [Slot],
+  longer: [Slot],
+  time: Int,
+  to: Int,
+) {
+  require slots.is_prefix_of(longer) and time <= slots.size
+  claim journeys.owed_at(longer, time, to) == journeys.owed_at(slots, time, to)
+  decreases time
+
+  if time > 0 {
+    debt_ignores_what_follows(journeys, slots, longer, time - 1, to)
+  }
+}
+
+pub proof fn one_more_slot(
+  journeys: Journeys,
+  slots: [Slot],
+  owed: Owed,
+  doing: Doing,
+  after: Owed,
+) {
+  require journeys.leads_to(slots, owed)
+  require not is_too_soon(owed, doing) and journeys.follows(owed, doing, after)
+  claim journeys.leads_to(slots + [Slot.known(doing)], after)
+
+  longer = slots + [Slot.known(doing)]
+  prove every time in 0..longer.size {
+    travel_before(longer, time) == travel_before(slots, time)
+  } by {
+    prove longer.first_items(time) == slots.first_items(time)
+  }
+
+  prove travel_before(longer, longer.size)
+    == travel_before(slots, slots.size) + if doing is :travel(_) { 1 } else { 0 }
+  prove every to in 0..owed.size { journeys.owed_at(longer, slots.size, to) == owed[to] } by {
+    debt_ignores_what_follows(journeys, slots, longer, slots.size, to)
+  }
+}

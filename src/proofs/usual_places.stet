@@ -1,0 +1,52 @@
+part of usual_places
+
+proof fn usual_fillings_are_the_possible_ones(rules: Rules, stretch: [Slot], tried: [Slot]) {
+  require is_stretch(stretch) and tried.size == stretch.size
+  require every time, slot in stretch { tried[time] == in_usual_place(rules, slot) }
+  claim every filled: List<Slot> {
+    is_usual_filling(rules, stretch, filled) == is_possible(rules, tried, filled)
+  } by {
+    if is_valid(rules, stretch, filled) {
+      validity.valid_stretch_has_its_travel(rules, stretch, filled)
+    }
+  }
+}
+
+// A move straight to or from a usual place has its travel.
+pub proof fn usual_move_has_its_travel(
+  rules: Rules,
+  day: Day,
+  given: Day,
+  earlier: Int,
+  later: Int,
+) {
+  require has_usual_places(rules, day, given) and 0 <= earlier < later < day.size
+  require given[earlier] != day[earlier] or given[later] != day[later]
+  require every between in earlier + 1..later { given[between] is :known(:travel(_)) }
+  claim if given[earlier] is :known(:at(_, from)) and given[later] is :known(:at(_, to)) {
+    rules.journeys.required(from, to) <= later - earlier - 1
+  }
+
+  time = if given[earlier] != day[earlier] { earlier } else { later }
+  prove every stretch: Span, filled: List<Slot> {
+    if is_between_anchors(day, stretch)
+        and stretch.start <= time < stretch.end
+        and is_usual_filling(rules, day[stretch.start..stretch.end], filled)
+        and given[earlier] is :known(:at(_, from))
+        and given[later] is :known(:at(_, to)) {
+      rules.journeys.required(from, to) <= later - earlier - 1
+    }
+  } by {
+    prove stretch.start <= earlier and later < stretch.end
+    prove day[stretch.start..stretch.end][time - stretch.start] is not :known(_)
+    validity.valid_stretch_has_its_travel(rules, day[stretch.start..stretch.end], filled)
+    prove filled[earlier - stretch.start] == given[earlier]
+    prove filled[later - stretch.start] == given[later]
+    travel.move_has_its_travel(
+      rules.journeys,
+      filled,
+      earlier - stretch.start,
+      later - stretch.start,
+    )
+  }
+}

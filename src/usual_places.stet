@@ -1,0 +1,67 @@
+// Gives slots their activities' usual places, where the person can have been there.
+import ./day { Day, Slot, Span }
+import ./gaps { find_stretches, is_between_anchors, obstacle }
+import ./rules { Rules }
+import ./travel
+import ./validity { is_possible, is_stretch, is_valid }
+
+part proofs/usual_places
+
+// The slot in its activity's usual place, if it has no place and the rules name one.
+pub fn in_usual_place(rules: Rules, slot: Slot) -> Slot {
+  :only_activity(activity) = slot else return slot
+  place = rules.activities.get(activity)?.usual_place else return slot
+  :known(:at(activity, place))
+}
+
+spec fn is_usual_filling(rules: Rules, stretch: [Slot], filled: [Slot]) -> Bool {
+  is_valid(rules, stretch, filled) and every time, slot in stretch {
+    in_usual_place(rules, slot) == slot or filled[time] == in_usual_place(rules, slot)
+  }
+}
+
+// The stretch has this time in it, and has a valid filling with all its usual places.
+spec fn allows_usual_place(rules: Rules, day: Day, stretch: Span, time: Int) -> Bool {
+  stretch.start <= time < stretch.end and any filled: List<Slot> {
+    is_usual_filling(rules, day[stretch.start..stretch.end], filled)
+  }
+}
+
+// A slot is given its usual place if its stretch can have them all, and nothing else changes.
+pub spec fn has_usual_places(rules: Rules, day: Day, given: Day) -> Bool {
+  every time, slot in day {
+    is_allowed = any stretch: Span {
+      is_between_anchors(day, stretch) and allows_usual_place(rules, day, stretch, time)
+    }
+
+    given[time] == if is_allowed { in_usual_place(rules, slot) } else { slot }
+  }
+}
+
+pub fn with_usual_places(rules: Rules, day: Day) -> Day {
+  claim has_usual_places(rules, day, result)
+
+  usual = day.map(slot => in_usual_place(rules, slot))
+  var given = copy day
+  stretches = find_stretches(day)
+  for at, stretch in stretches {
+    invariant every time, slot in day {
+      is_allowed = any done in stretches[..at] { allows_usual_place(rules, day, done, time) }
+      given[time] == if is_allowed { usual[time] } else { slot }
+    }
+
+    (slots, tried) = (day[stretch.start..stretch.end], usual[stretch.start..stretch.end])
+    proof usual_fillings_are_the_possible_ones(rules, slots, tried)
+    if tried == slots or obstacle(rules, tried) is not none { continue }
+    spec before = given
+    for time in stretch.start..stretch.end {
+      invariant every other, slot in given {
+        slot == if stretch.start <= other < time { usual[other] } else { before[other] }
+      }
+
+      given[time] = usual[time]
+    }
+  }
+
+  given
+}
