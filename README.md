@@ -183,6 +183,8 @@ other.
   all its usual places. Giving places changes nothing else, and replaces nothing that the person
   wrote.
 - Rules with no usual places give just the certain ones.
+- The stretches that have no valid filling are the same with usual places as without, slot for slot.
+  That the command then writes the same review.csv is only tested.
 - Where there's enough travel, leaving out certain places gives the very same day to learn from and
   fill. That the command then writes the same minutes and reviews is only tested.
 - A gap is sent for review only if it has no valid filling. Gaps with only recorded travel between

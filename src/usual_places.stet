@@ -1,14 +1,14 @@
 // Gives slots their activities' usual places, where the person can have been there.
 import ./day { Day, Slot, Span }
-import ./gaps { find_stretches, is_between_anchors, obstacle }
+import ./gaps { find_stretches, has_gap_in, is_between_anchors, obstacle }
 import ./rules { Rules }
 import ./travel
-import ./validity { is_possible, is_stretch, is_valid }
+import ./validity { has_no_valid_filling, is_possible, is_stretch, is_valid }
 
 part proofs/usual_places
 
 // The slot in its activity's usual place, if it has no place and the rules name one.
-pub fn in_usual_place(rules: Rules, slot: Slot) -> Slot {
+spec fn in_usual_place(rules: Rules, slot: Slot) -> Slot {
   :only_activity(activity) = slot else return slot
   place = rules.activities.get(activity)?.usual_place else return slot
   :known(:at(activity, place))
@@ -41,7 +41,13 @@ pub spec fn has_usual_places(rules: Rules, day: Day, given: Day) -> Bool {
 pub fn with_usual_places(rules: Rules, day: Day) -> Day {
   claim has_usual_places(rules, day, result)
 
-  usual = day.map(slot => in_usual_place(rules, slot))
+  usual = day.map(slot => match slot {
+    :only_activity(activity) if rules.activities[activity].usual_place is some(place) => {
+      Slot.known(:at(activity, place))
+    }
+    else => slot
+  })
+
   var given = copy day
   stretches = find_stretches(day)
   for at, stretch in stretches {

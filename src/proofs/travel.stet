@@ -101,3 +101,16 @@ pub proof fn one_more_slot(
     debt_ignores_what_follows(journeys, slots, longer, slots.size, to)
   }
 }
+
+pub proof fn part_has_its_travel(journeys: Journeys, slots: [Slot], start: Int, end: Int) {
+  require 0 <= start <= end <= slots.size and journeys.has_required_travel(slots)
+  claim journeys.has_required_travel(slots[start..end])
+
+  prove every time in 0..end - start {
+    travel_before(slots[start..end], time)
+      == travel_before(slots, start + time) - travel_before(slots, start)
+  } by {
+    prove slots.first_items(start + time)
+      == slots.first_items(start) + slots[start..end].first_items(time)
+  }
+}

@@ -50,3 +50,56 @@ pub proof fn usual_move_has_its_travel(
     )
   }
 }
+
+// The gaps in such a stretch are the ones that go for review.
+spec fn is_unfillable(rules: Rules, day: Day, stretch: Span) -> Bool {
+  is_between_anchors(day, stretch)
+    and has_gap_in(day, stretch.start, stretch.end)
+    and has_no_valid_filling(rules, day[stretch.start..stretch.end])
+}
+
+// Usual places neither make a stretch unfillable, nor mend or change one that is.
+pub proof fn reviews_stay_the_same(rules: Rules, day: Day, given: Day, span: Span) {
+  require has_usual_places(rules, day, given)
+  claim is_unfillable(rules, given, span) == is_unfillable(rules, day, span)
+  claim if is_unfillable(rules, day, span) {
+    given[span.start..span.end] == day[span.start..span.end]
+  }
+
+  if given[span.start..span.end] == day[span.start..span.end] { return }
+  prove every time in span.start..span.end, stretch: Span, filled: List<Slot> {
+    if given[time] != day[time]
+        and is_between_anchors(day, stretch)
+        and stretch.start <= time < stretch.end
+        and is_usual_filling(rules, day[stretch.start..stretch.end], filled) {
+      not is_unfillable(rules, day, span) and not is_unfillable(rules, given, span)
+    }
+  } by {
+    prove if is_between_anchors(day, span) { span == stretch }
+    if is_between_anchors(given, span) {
+      prove day[stretch.start..stretch.end][time - stretch.start] is not :known(_)
+      part_can_be_filled(rules, day, given, stretch, filled, span)
+    }
+  }
+}
+
+proof fn part_can_be_filled(
+  rules: Rules,
+  day: Day,
+  given: Day,
+  stretch: Span,
+  filled: List<Slot>,
+  span: Span,
+) {
+  require has_usual_places(rules, day, given) and is_between_anchors(day, stretch)
+  require is_stretch(day[stretch.start..stretch.end]) and stretch.contains(span)
+  require is_usual_filling(rules, day[stretch.start..stretch.end], filled)
+  claim not has_no_valid_filling(rules, given[span.start..span.end])
+
+  tried = given[stretch.start..stretch.end]
+  prove every time in stretch.start..stretch.end { allows_usual_place(rules, day, stretch, time) }
+  usual_fillings_are_the_possible_ones(rules, day[stretch.start..stretch.end], tried)
+  (start, end) = (span.start - stretch.start, span.end - stretch.start)
+  travel.part_has_its_travel(rules.journeys, filled, start, end)
+  prove is_valid(rules, given[span.start..span.end], filled[start..end])
+}
