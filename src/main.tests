@@ -447,11 +447,13 @@ fn modes() -> Text {
   listing().map(((name, mode, _)) => "{name} {mode.to_radix(8, 3)}").join(", ")
 }
 
-test "a report keeps the permissions of the one it replaces, and a new one has the usual"
+const all_private = "likeliest.csv 600, means.csv 600, minutes.csv 600, review.csv 600"
+
+test "a report keeps the permissions of the one it replaces, and a new one is private"
     with scenarios {
   with_example(() => {
     _ = run_command(command)
-    expect modes() == "likeliest.csv 644, means.csv 644, minutes.csv 644, review.csv 644"
+    expect modes() == all_private
 
     mode = each(0o600, 0o666, 0o400, 0o200, 0o000)
     set_mode("likeliest.csv", mode)
@@ -461,7 +463,7 @@ test "a report keeps the permissions of the one it replaces, and a new one has t
     write_file("diaries.csv", other_diaries())
     expect run_command(command).exit_code == 0
     expect modes()
-      == "likeliest.csv {mode.to_radix(8, 3)}, means.csv 660, minutes.csv 640, review.csv 644"
+      == "likeliest.csv {mode.to_radix(8, 3)}, means.csv 660, minutes.csv 640, review.csv 600"
     for report in Report.all {
       news = if report is :means { ",6,sleep," } else { "flo" }
       expect read_file("out/{report.file_name}")?.contains(news) == true
@@ -481,11 +483,22 @@ test "wherever a run is cut short, nothing that it wrote is open to more people"
     _ = simulate(() => run_command(command))
     expect listing().filter(((_, mode, _)) => mode != 0o600) == []
 
-    // The next run clears up. Only a report that went missing has lost its permissions.
-    names = ["likeliest.csv", "means.csv", "minutes.csv", "review.csv"]
-    expected = names.map(name => "{name} {if read_file("out/{name}") is none { 644 } else { 600 }}")
+    // The next run clears up.
     expect run_command(command).exit_code == 0
-    expect modes() == expected.join(", ")
+    expect modes() == all_private
+  })
+}
+
+test "private reports are still private after a run that lost them" with scenarios {
+  with_example(() => {
+    _ = run_command(command)
+    for report in Report.all { set_mode(report.file_name, 0o600) }
+    write_file("long.csv", diaries_csv.replace("ann", "ann".repeat(1000)))
+    main_host().edit_disk(disk => disk.free_bytes = 0)
+    expect run_command("rules.json long.csv out").exit_code == 3
+    main_host().edit_disk(disk => disk.free_bytes = 1_000_000)
+    expect run_command(command).exit_code == 0
+    expect modes() == all_private
   })
 }
 

@@ -40,4 +40,9 @@ mv results/minutes.csv results/private/kept
 ln -s private/kept results/minutes.csv
 rm -f results/review.csv
 mkfifo -m 666 results/review.csv
-expect_permissions '-rw-r----- -rw-rw---- -rw------- -rw-r--r--'
+expect_permissions '-rw-r----- -rw-rw---- -rw------- -rw-------'
+
+# A link to a file that hasn't been made yet, in the private folder.
+ln -sf private/later results/likeliest.csv
+expect_permissions '-rw------- -rw-rw---- -rw------- -rw-------'
+test ! -e results/private/later
