@@ -14,6 +14,13 @@ import ./model { Model }
 import ./reports { Report, Results }
 import ./rules { Rules }
 
+// Every file is made in one way, and is private from the start unless it replaces another.
+claim before io.Folder.create_new(_, _, _, mode, _) { mode == 0o600 }
+claim never uses files except [
+  files.read, io.make_folders, io.lock, io.remove, io.rename, io.Folder.open_to_edit,
+  io.Folder.create_new, file_changes.write_from, file_changes.Writer.add, io.File.sync, io.File.close,
+]
+
 // Weighs every way to fill the gaps in time use diaries.
 data Options {
   rules: cli.File,  // JSON: where each activity can happen, and which changes of place need travel

@@ -1,0 +1,83 @@
+#!/usr/bin/env python3
+"""Runs the built program, $PROGRAM, into drawn output folders on the real disk.
+
+Whatever is in the reports' places, it has to write the same four reports, let nobody new read them,
+and change nothing else. Usage: folders.py [FOLDERS]
+"""
+import os, random, stat, subprocess, sys, tempfile
+from pathlib import Path
+
+example = Path(__file__).resolve().parent.parent / "example"
+reports = ["minutes.csv", "likeliest.csv", "review.csv", "means.csv"]
+private = 0o600
+
+
+def make_file(path, mode=0o644, contents=b"earlier\n"):
+    path.write_bytes(contents)
+    path.chmod(mode)
+
+
+def put_something(rng, path):
+    """Fills a name in the folder, and returns the mode of the report that would replace it."""
+    mode, kept = rng.choice([0o400, 0o600, 0o640, 0o644, 0o666]), f"kept-{path.name}"
+    make_file(path.parent / kept, mode)
+    make_file(path.parent / "private" / kept, mode)
+    (path.parent / f"to-{kept}").symlink_to(kept)
+    beside = [kept, f"to-{kept}", path.parent.resolve() / kept]
+    no_file_beside = [
+        f"private/{kept}", "private/later", "later", "private", ".minutes.csv.draft", f"{kept}/x",
+    ]
+    kind = rng.choice(["nothing", "file", "pipe", "folder", "link beside", "link", "link"])
+    if kind == "file":
+        make_file(path, mode)
+    elif kind == "pipe":
+        os.mkfifo(path, mode)
+    elif kind == "folder":
+        path.mkdir()
+    elif kind != "nothing":
+        path.symlink_to(rng.choice(beside if kind == "link beside" else no_file_beside))
+    return mode if kind in ["file", "link beside"] else private
+
+
+def snapshot(top):
+    """The mode of everything below a folder, with a file's contents or a link's target."""
+    found = {}
+    for folder, subfolders, files in os.walk(top):
+        for path in [Path(folder, name) for name in subfolders + files]:
+            mode = path.lstat().st_mode
+            if stat.S_ISLNK(mode):
+                found[path] = mode, os.readlink(path)
+            else:
+                found[path] = mode, path.read_bytes() if stat.S_ISREG(mode) else None
+    return found
+
+
+def run(arguments, **options):
+    return subprocess.run([os.environ["PROGRAM"], *arguments], capture_output=True, **options)
+
+
+def check_folder(rng, top):
+    out = top / "out"
+    out.mkdir()
+    (out / "private").mkdir(0o700)
+    modes = {name: put_something(rng, out / name) for name in reports}
+    inputs = [example / "rules.json", example / "diaries.csv"]
+
+    expected = snapshot(top)
+    for name in reports:
+        expected[out / name] = stat.S_IFREG | modes[name], Path("plain", name).read_bytes()
+    result = run([*inputs, out], umask=rng.choice([0o000, 0o022, 0o077]))
+    assert (result.returncode, result.stderr) == (0, b""), result
+    found = snapshot(top)
+    wrong = [path for path in {*found, *expected} if found.get(path) != expected.get(path)]
+    assert not wrong, wrong
+
+
+run([example / "rules.json", example / "diaries.csv", "plain"], check=True)
+for seed in range(int(sys.argv[1]) if len(sys.argv) > 1 else 200):
+    with tempfile.TemporaryDirectory(dir=".") as top:
+        try:
+            check_folder(random.Random(seed), Path(top).resolve())
+        except Exception:
+            print(f"Folder {seed} went wrong")
+            raise
