@@ -17,7 +17,7 @@ None.
    with too little travel.
 8. Wherever a place is filled in, whether certain, usual or neither, the moves to it and from it
    have the required travel, or have a gap that's sent for review.
-9. Replacing a report never lets more people read it.
+9. Nobody but its owner can read a report, unless they could read the one that it replaced.
 10. The mean minutes of the survey, and of each group, total exactly 1440.00, and each is less than
     0.01 from the true weighted mean of minutes.csv.
 11. No option changes which fillings are valid, or which gaps go for review.
@@ -82,9 +82,9 @@ None.
 - Among equally likely fillings, every run on the same input picks the same one.
 - A run replaces the four files in its folder, unless one of them is an input. If it's cut short,
   some may be missing, but the folder never mixes two runs.
-- A report that replaces an earlier one keeps that one's permissions, and at no moment can more
-  people read its contents. One with no earlier one, even if that went missing when a run was cut
-  short, has the permissions of any new file.
+- A report that replaces an earlier file keeps that one's permissions, and at no moment can more
+  people read its contents. Any other is private (600) from the moment it exists, as in a first run,
+  or in place of a broken link or a pipe.
 - A report that replaces a link takes the permissions of the file that it led to. If that's in a
   subfolder, which may have kept people out, the report is private (600).
 - A report is written as a hidden draft, such as .minutes.csv.draft. A run removes any files with

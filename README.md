@@ -135,12 +135,16 @@ than `mean_minutes`. A group of one diary shows that person's own minutes.
 Use the expected minutes for averages. The likeliest filling is one of very many, and leaves out
 short and rare activities more often than people do.
 
-**The reports show where people are all day, so keep them in a private folder** (`mkdir -m 700`). A
-report that replaces an earlier one keeps that one's permissions. But a report with no earlier one
-is as readable as any new file, and a run that's cut short, as by a kill or a full disk, may leave
-reports missing. The next run then doesn't know that they were private. A killed run may also leave
-hidden drafts, such as .minutes.csv.draft, which have the reports' permissions until the next run
-removes them.
+**The reports show where people are all day, so a new one is private** (mode 600). To share them,
+change their permissions, and see that the readers can open the folder. This lets in one group:
+
+    chgrp analysts tmp/results/*.csv
+    chmod 640 tmp/results/*.csv
+
+A report that replaces an earlier file keeps that one's permissions, so later runs are shared too.
+But a run that's cut short, as by a kill or a full disk, may leave reports missing. The next run
+makes those private, and you have to share them again. A killed run may also leave hidden drafts,
+such as .minutes.csv.draft, which have the reports' permissions until the next run removes them.
 
 ## How fillings are weighed
 
@@ -198,6 +202,8 @@ other.
   review divides the day, no part that's weighed stops partway through a journey. The fillings'
   weights and the sums are only tested.
 - Each removal of an earlier run's report is synced to the disk. That a folder never mixes two runs
+  is only tested.
+- Every file is created private, unless it's to take another file's permissions. Choosing that file
   is only tested.
 
 The proofs don't rule out a run that stops at an internal error, before anything is written.

@@ -16,9 +16,19 @@ import ./rules { Rules }
 
 // Every file is made in one way, and is private from the start unless it replaces another.
 claim before io.Folder.create_new(_, _, _, mode, _) { mode == 0o600 }
+
 claim never uses files except [
-  files.read, io.make_folders, io.lock, io.remove, io.rename, io.Folder.open_to_edit,
-  io.Folder.create_new, file_changes.write_from, file_changes.Writer.add, io.File.sync, io.File.close,
+  files.read,
+  io.make_folders,
+  io.lock,
+  io.remove,
+  io.rename,
+  io.Folder.open_to_edit,
+  io.Folder.create_new,
+  file_changes.write_from,
+  file_changes.Writer.add,
+  io.File.sync,
+  io.File.close,
 ]
 
 // Weighs every way to fill the gaps in time use diaries.
@@ -76,18 +86,13 @@ fn refuse_zero_weights(file: cli.File, diaries: [Diary], groups: [Group]) {
   }
 }
 
-// Creates an empty draft, with the permissions of the earlier report if there is one.
-fn start_draft(folder: Path, report: Report) -> io.File {
-  draft: Path = "{folder}/{report.draft_name()}"
-  if io.stat("{folder}/{report.file_name}")?.kind != :file {
-    return io.create_new(draft, replacing: none)
-  }
-
+// The name of the file whose permissions the report takes, if there is one.
+fn earlier_file(folder: Path, report: Report) -> Text? {
+  if io.stat("{folder}/{report.file_name}")?.kind != :file { return none }
   earlier = file_details.resolve_inside_text(folder, report.file_name, :follow)
-  if not earlier.has('/') { return io.create_new(draft, replacing: "{folder}/{earlier}") }
 
-  // It's a link into another folder, which may keep out people whom the file itself lets in.
-  io.Folder.open_to_edit(folder).create_new(report.draft_name(), replacing: none, mode: 0o600)
+  // A link may lead into another folder, which keeps out people whom the file itself lets in.
+  if earlier.has('/') { none } else { earlier }
 }
 
 fn remove_drafts(folder: Path) {
@@ -102,9 +107,15 @@ fn save_reports(folder: Path, rules: Rules, results: Results) {
 
   io.make_folders(folder)
   _lock = io.lock("{folder}/")
+  opened = io.Folder.open_to_edit(folder)
   remove_drafts(folder)  // A run that was killed may have left some.
   {
-    drafts = Report.all.map(report => (report, start_draft(folder, report)))
+    // These are all found first, or a broken link could come to lead to a draft.
+    earlier = Report.all.map(report => (report, earlier_file(folder, report)))
+    drafts = earlier.map(((report, replacing)) => {
+      (report, opened.create_new(report.draft_name(), replacing, mode: 0o600))
+    })
+
     for report in Report.all { io.remove("{folder}/{report.file_name}") }
     for (report, draft) in take drafts {
       file_changes.write_from(
