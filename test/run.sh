@@ -46,3 +46,13 @@ expect_permissions '-rw-r----- -rw-rw---- -rw------- -rw-------'
 ln -sf private/later results/likeliest.csv
 expect_permissions '-rw------- -rw-rw---- -rw------- -rw-------'
 test ! -e results/private/later
+
+# The inputs are linked into the working folder, which is also where the reports go.
+mkdir survey job
+cp "$example/rules.json" "$example/diaries.csv" survey
+ln -s ../survey/rules.json ../survey/diaries.csv ../survey job
+for inputs in 'rules.json diaries.csv' 'survey/rules.json survey/diaries.csv'; do
+  rm -f job/minutes.csv
+  (cd job && "$PROGRAM" $inputs . > ../summary)
+  cmp results/minutes.csv job/minutes.csv
+done
