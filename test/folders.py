@@ -1,8 +1,8 @@
 #!/usr/bin/env python3
 """Runs the built program, $PROGRAM, into drawn output folders on the real disk.
 
-Whatever is in the reports' places, it has to write the same four reports, let nobody new read them,
-and change nothing else. Usage: folders.py [FOLDERS]
+Whatever is in the reports' places, and wherever the inputs are, it has to write the same four
+reports, let nobody new read them, and change nothing else. Usage: folders.py [FOLDERS]
 """
 import os, random, stat, subprocess, sys, tempfile
 from pathlib import Path
@@ -39,6 +39,22 @@ def put_something(rng, path):
     return mode if kind in ["file", "link beside"] else private
 
 
+def put_input(rng, out, name):
+    """Copies an input into the folder or outside it, and returns a path that leads there."""
+    folders = [out, out / "private", out.parent, out.parent / "elsewhere"]
+    path = rng.choice(folders) / name
+    make_file(path, contents=(example / name).read_bytes())
+    for number in range(rng.randint(0, 2)):
+        link, is_to_folder = rng.choice(folders) / f"link{number}-{name}", rng.random() < 0.5
+        link_to(rng, link, path.parent if is_to_folder else path)
+        path = link / path.name if is_to_folder else link
+    return path
+
+
+def link_to(rng, link, target):
+    link.symlink_to(rng.choice([target, os.path.relpath(target, link.parent)]))
+
+
 def snapshot(top):
     """The mode of everything below a folder, with a file's contents or a link's target."""
     found = {}
@@ -60,13 +76,16 @@ def check_folder(rng, top):
     out = top / "out"
     out.mkdir()
     (out / "private").mkdir(0o700)
+    (top / "elsewhere").mkdir()
     modes = {name: put_something(rng, out / name) for name in reports}
-    inputs = [example / "rules.json", example / "diaries.csv"]
+    inputs = [put_input(rng, out, name) for name in ["rules.json", "diaries.csv"]]
 
     expected = snapshot(top)
     for name in reports:
         expected[out / name] = stat.S_IFREG | modes[name], Path("plain", name).read_bytes()
-    result = run([*inputs, out], umask=rng.choice([0o000, 0o022, 0o077]))
+    here = rng.choice([top, out, top / "elsewhere"])
+    arguments = [rng.choice([str(path), os.path.relpath(path, here)]) for path in [*inputs, out]]
+    result = run(arguments, cwd=here, umask=rng.choice([0o000, 0o022, 0o077]))
     assert (result.returncode, result.stderr) == (0, b""), result
     found = snapshot(top)
     wrong = [path for path in {*found, *expected} if found.get(path) != expected.get(path)]
