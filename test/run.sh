@@ -56,3 +56,17 @@ for inputs in 'rules.json diaries.csv' 'survey/rules.json survey/diaries.csv'; d
   (cd job && "$PROGRAM" $inputs . > ../summary)
   cmp results/minutes.csv job/minutes.csv
 done
+
+# Two reports are links out of the folder. They're replaced, and what they led to is untouched.
+echo earlier > kept.csv
+ln -sf ../kept.csv results/likeliest.csv
+ln -sf /dev/null results/review.csv
+expect_permissions '-rw------- -rw-rw---- -rw------- -rw-------'
+test "$(cat kept.csv)" = earlier
+
+# But not if one leads to an input.
+ln -sf ../survey/diaries.csv results/likeliest.csv
+status=0
+"$PROGRAM" survey/rules.json survey/diaries.csv results 2> errors || status=$?
+test "$status $(cat errors)" = '2 daygaps: survey/diaries.csv would be replaced by the output'
+test -L results/likeliest.csv
