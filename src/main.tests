@@ -502,6 +502,22 @@ test "private reports are still private after a run that lost them" with scenari
   })
 }
 
+test "a link into a folder that this user can't open is replaced by a private report"
+    with scenarios {
+  with_example(() => {
+    write_file("out/locked/kept.csv", "earlier")
+    main_host().run_function(() => {
+      file_details.make_symlink("locked/kept.csv", "out/review.csv") catch e { panic("{e}") }
+    })
+
+    set_mode("locked", 0o000)
+    expect run_command(command).exit_code == 0
+    set_mode("locked", 0o700)
+    expect modes() == all_private.replace("means", "locked 700, means")
+    expect read_file("out/locked/kept.csv") == "earlier"
+  })
+}
+
 test "two runs into one folder act as if one ran after the other" with scenarios {
   with_example(() => {
     write_file("other.csv", other_diaries())
