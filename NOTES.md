@@ -25,6 +25,7 @@ None.
 13. Rules without `usual_places` give the same summary and reports as before there was such a field.
 14. A usual place is never given where the person can't have reached it or left it in time, and
     `usual_places` never changes which gaps go for review.
+15. A run never changes an input, or a file outside its output folder.
 
 ## Other rules
 
@@ -85,8 +86,9 @@ None.
 - A report that replaces an earlier file keeps that one's permissions, and at no moment can more
   people read its contents. Any other is private (600) from the moment it exists, as in a first run,
   or in place of a broken link or a pipe.
-- A report that replaces a link takes the permissions of the file that it led to. If that's in a
-  subfolder, which may have kept people out, the report is private (600).
+- A link in a report's or a draft's place is replaced, wherever it leads, unless that's to an input.
+  The report takes the permissions of the file that it led to only if that's directly in the output
+  folder. Any other folder may have kept people out, so then the report is private (600).
 - A report is written as a hidden draft, such as .minutes.csv.draft. A run removes any files with
   the drafts' names, unless one of them is an input.
 - Ids and names are written as they were read, with no marks to stop a spreadsheet's formulas.

@@ -146,6 +146,11 @@ But a run that's cut short, as by a kill or a full disk, may leave reports missi
 makes those private, and you have to share them again. A killed run may also leave hidden drafts,
 such as .minutes.csv.draft, which have the reports' permissions until the next run removes them.
 
+A link in a report's place is replaced, and what it led to is untouched. The report is private,
+unless the link led to a file directly in the same folder, whose permissions it then takes. The
+inputs may be in that folder, or be linked into it, but a run is refused if a report or a draft
+would replace one, or a link to one.
+
 ## How fillings are weighed
 
 An episode is a run of one activity in one place. A day's weight is the product, over its episodes,
@@ -231,5 +236,7 @@ things of the likeliest filling:
 - The reason and the places that are given for a review, and the warning about recorded slots.
 - That replacing a report never lets more people read it, even if the run is cut short at any of its
   file operations.
+- That a run changes nothing but its reports and drafts, whatever links are in the folder or lead to
+  the inputs. [test/folders.py](test/folders.py) tries drawn folders on the real disk.
 - Reading and writing the files, in part on a made-up survey of 4,000 diaries whose hidden slots are
   known. Saving is also tried with simulated kills, power losses and disk failures.

@@ -65,10 +65,18 @@ fn load_diaries(file: cli.File, rules: Rules, extra: ExtraColumns) -> List<Diary
   }
 }
 
+// What this name leads to, even outside the folder. A link that can't be followed leads to nothing.
+fn look_up(folder: Path, name: Str) -> system.Stat? {
+  path: Path = "{folder}/{name}"
+  if file_details.metadata(path, follow: false)?.kind != :link { return io.stat(path) }
+  io.stat(path.any_links()) catch io.Error { reason: :denied | :invalid, .. } { none }
+}
+
 fn refuse_to_replace_inputs(options: Options) {
   for name in Report.all.flat_map(report => ["{report.file_name}", report.draft_name()]) {
+    output = look_up(options.out.path(), name) else continue
     for input in [options.rules, options.diaries] {
-      if io.is_same_file(input.path(), "{options.out.path()}/{name}") {
+      if io.stat(input.path()) is some(file) and file.is_same_file(output) {
         fail Failure.cant_start("{input.text()} would be replaced by the output")
       }
     }
@@ -86,13 +94,13 @@ fn refuse_zero_weights(file: cli.File, diaries: [Diary], groups: [Group]) {
   }
 }
 
-// The name of the file whose permissions the report takes, if there is one.
-fn earlier_file(folder: Path, report: Report) -> Text? {
-  if io.stat("{folder}/{report.file_name}")?.kind != :file { return none }
-  earlier = file_details.resolve_inside_text(folder, report.file_name, :follow)
-
-  // A link may lead into another folder, which keeps out people whom the file itself lets in.
-  if earlier.has('/') { none } else { earlier }
+// The name of the file whose permissions the report takes, if there is one. It has to be in this
+// very folder, since another may keep out people whom the file itself lets in.
+fn earlier_file(folder: Path, opened: io.Folder, report: Report) -> Text? {
+  earlier = try look_up(folder, report.file_name)
+  if earlier.kind != :file { return none }
+  if opened.stat(report.file_name)?.kind == :file { return report.file_name }
+  opened.list().first_where(entry => entry.stat.is_same_file(earlier))?.name
 }
 
 fn remove_drafts(folder: Path) {
@@ -111,7 +119,7 @@ fn save_reports(folder: Path, rules: Rules, results: Results) {
   remove_drafts(folder)  // A run that was killed may have left some.
   {
     // These are all found first, or a broken link could come to lead to a draft.
-    earlier = Report.all.map(report => (report, earlier_file(folder, report)))
+    earlier = Report.all.map(report => (report, earlier_file(folder, opened, report)))
     drafts = earlier.map(((report, replacing)) => {
       (report, opened.create_new(report.draft_name(), replacing, mode: 0o600))
     })
