@@ -518,6 +518,20 @@ test "a link into a folder that this user can't open is replaced by a private re
   })
 }
 
+test "an output folder that ends in /. is the same as without, whether or not it exists"
+    with scenarios {
+  with_sleepovers(usual_sleep, sleepovers_and(""), () => {
+    if each(true, false) { write_file("out/about.txt", "Reports go here.\n") }
+    expect run_command("{command}{each("/.", "/./.", "//.")}") == CommandResult {
+      stdout: "Diaries: 2, of which 2 complete\nGaps: 0, of which 0 for review\n",
+    }
+
+    expect modes().ends_with(all_private)
+    _ = run_command("rules.json diaries.csv plain")
+    expect reports_in("out") == reports_in("plain")
+  })
+}
+
 test "two runs into one folder act as if one ran after the other" with scenarios {
   with_example(() => {
     write_file("other.csv", other_diaries())

@@ -98,6 +98,7 @@ def check_folder(rng, top):
     expected = snapshot(top)
     here = rng.choice([top, out, top / "elsewhere"])
     arguments = [rng.choice([str(path), os.path.relpath(path, here)]) for path in [*inputs, out]]
+    arguments[2] += rng.choice(["", "/", "/.", "/./", "/./.", "/private/..", "/private/../."])
     result = run(arguments, cwd=here, umask=rng.choice([0o000, 0o022, 0o077]))
     if in_the_way is None:
         assert (result.returncode, result.stderr) == (0, b""), result

@@ -70,3 +70,7 @@ status=0
 "$PROGRAM" survey/rules.json survey/diaries.csv results 2> errors || status=$?
 test "$status $(cat errors)" = '2 daygaps: survey/diaries.csv would be replaced by the output'
 test -L results/likeliest.csv
+
+# A new folder's path may end in /. too.
+"$PROGRAM" survey/rules.json survey/diaries.csv new/. > summary
+cmp results/minutes.csv new/minutes.csv
