@@ -20,7 +20,7 @@ claim before io.Folder.create_new(_, _, _, mode, _) { mode == 0o600 }
 claim never uses files except [
   files.read,
   io.make_folders,
-  io.lock,
+  io.Folder.lock,
   io.remove,
   io.rename,
   io.Folder.open_to_edit,
@@ -114,8 +114,8 @@ fn save_reports(folder: Path, rules: Rules, results: Results) {
   claim before io.remove(_, durable) { durable }
 
   io.make_folders(folder)
-  _lock = io.lock("{folder}/")
   opened = io.Folder.open_to_edit(folder)
+  _lock = opened.lock()
   remove_drafts(folder)  // A run that was killed may have left some.
   {
     // These are all found first, or a broken link could come to lead to a draft.
