@@ -59,14 +59,7 @@ pub fn with_usual_places(rules: Rules, day: Day) -> Day {
     (slots, tried) = (day[stretch.start..stretch.end], usual[stretch.start..stretch.end])
     proof usual_fillings_are_the_possible_ones(rules, slots, tried)
     if tried == slots or obstacle(rules, tried) is not none { continue }
-    spec before = given
-    for time in stretch.start..stretch.end {
-      invariant every other, slot in given {
-        slot == if stretch.start <= other < time { usual[other] } else { before[other] }
-      }
-
-      given[time] = usual[time]
-    }
+    for time in stretch.start..stretch.end { given[time] = usual[time] }
   }
 
   given

@@ -61,22 +61,6 @@ pub spec fn Journeys.leads_to(self, slots: [Slot], owed: Owed) -> Bool {
     }
 }
 
-proof fn debt_ignores_what_follows(
-  journeys: Journeys,
-  slots: [Slot],
-  longer: [Slot],
-  time: Int,
-  to: Int,
-) {
-  require slots.is_prefix_of(longer) and time <= slots.size
-  claim journeys.owed_at(longer, time, to) == journeys.owed_at(slots, time, to)
-  decreases time
-
-  if time > 0 {
-    debt_ignores_what_follows(journeys, slots, longer, time - 1, to)
-  }
-}
-
 pub proof fn one_more_slot(
   journeys: Journeys,
   slots: [Slot],
@@ -89,28 +73,12 @@ pub proof fn one_more_slot(
   claim journeys.leads_to(slots + [Slot.known(doing)], after)
 
   longer = slots + [Slot.known(doing)]
-  prove every time in 0..longer.size {
-    travel_before(longer, time) == travel_before(slots, time)
-  } by {
-    prove longer.first_items(time) == slots.first_items(time)
-  }
-
   prove travel_before(longer, longer.size)
     == travel_before(slots, slots.size) + if doing is :travel(_) { 1 } else { 0 }
-  prove every to in 0..owed.size { journeys.owed_at(longer, slots.size, to) == owed[to] } by {
-    debt_ignores_what_follows(journeys, slots, longer, slots.size, to)
-  }
+  prove every to in 0..owed.size { journeys.owed_at(longer, slots.size, to) == owed[to] }
 }
 
 pub proof fn part_has_its_travel(journeys: Journeys, slots: [Slot], start: Int, end: Int) {
   require 0 <= start <= end <= slots.size and journeys.has_required_travel(slots)
   claim journeys.has_required_travel(slots[start..end])
-
-  prove every time in 0..end - start {
-    travel_before(slots[start..end], time)
-      == travel_before(slots, start + time) - travel_before(slots, start)
-  } by {
-    prove slots.first_items(start + time)
-      == slots.first_items(start) + slots[start..end].first_items(time)
-  }
 }

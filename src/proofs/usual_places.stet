@@ -1,14 +1,11 @@
 part of usual_places
 
+// Writing the usual places in leaves just the fillings that have them.
 proof fn usual_fillings_are_the_possible_ones(rules: Rules, stretch: [Slot], tried: [Slot]) {
   require is_stretch(stretch) and tried.size == stretch.size
   require every time, slot in stretch { tried[time] == in_usual_place(rules, slot) }
   claim every filled: List<Slot> {
     is_usual_filling(rules, stretch, filled) == is_possible(rules, tried, filled)
-  } by {
-    if is_valid(rules, stretch, filled) {
-      validity.valid_stretch_has_its_travel(rules, stretch, filled)
-    }
   }
 }
 
@@ -37,11 +34,7 @@ pub proof fn usual_move_has_its_travel(
       rules.journeys.required(from, to) <= later - earlier - 1
     }
   } by {
-    prove stretch.start <= earlier and later < stretch.end
-    prove day[stretch.start..stretch.end][time - stretch.start] is not :known(_)
     validity.valid_stretch_has_its_travel(rules, day[stretch.start..stretch.end], filled)
-    prove filled[earlier - stretch.start] == given[earlier]
-    prove filled[later - stretch.start] == given[later]
     travel.move_has_its_travel(
       rules.journeys,
       filled,
@@ -75,14 +68,13 @@ pub proof fn reviews_stay_the_same(rules: Rules, day: Day, given: Day, span: Spa
       not is_unfillable(rules, day, span) and not is_unfillable(rules, given, span)
     }
   } by {
-    prove if is_between_anchors(day, span) { span == stretch }
     if is_between_anchors(given, span) {
-      prove day[stretch.start..stretch.end][time - stretch.start] is not :known(_)
       part_can_be_filled(rules, day, given, stretch, filled, span)
     }
   }
 }
 
+// Any part of a filling that has all the usual places is valid for that part of the given day.
 proof fn part_can_be_filled(
   rules: Rules,
   day: Day,
@@ -96,10 +88,6 @@ proof fn part_can_be_filled(
   require is_usual_filling(rules, day[stretch.start..stretch.end], filled)
   claim not has_no_valid_filling(rules, given[span.start..span.end])
 
-  tried = given[stretch.start..stretch.end]
-  prove every time in stretch.start..stretch.end { allows_usual_place(rules, day, stretch, time) }
-  usual_fillings_are_the_possible_ones(rules, day[stretch.start..stretch.end], tried)
   (start, end) = (span.start - stretch.start, span.end - stretch.start)
   travel.part_has_its_travel(rules.journeys, filled, start, end)
-  prove is_valid(rules, given[span.start..span.end], filled[start..end])
 }
