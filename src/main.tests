@@ -6,8 +6,9 @@ import ./samples { diaries_csv, rules_json }
 
 const command = "rules.json diaries.csv out"
 
-fn with_example(scene: fn()) {
-  files = [("rules.json", rules_json), ("diaries.csv", diaries_csv.bytes)]
+// Runs the scene on a machine that has these as rules.json and diaries.csv.
+fn with_inputs(rules: [u8], diaries: Str, scene: fn()) {
+  files = [("rules.json", rules), ("diaries.csv", diaries.bytes)]
   scenarios.run(main, autostart: false, files: files, scene)
 }
 
@@ -20,15 +21,13 @@ fn rows_of(diary: Str, report: Str) -> Text {
   text.lines().filter(line => line.starts_with("{diary},")).join("\n")
 }
 
-test "the example" with scenarios {
-  with_example(() => {
+test "the example's gaps are filled, apart from one that goes for review" with scenarios {
+  with_inputs(rules_json, diaries_csv, () => {
     expect run_command(command) == CommandResult {
       stdout: "Diaries: 5, of which 3 complete\nGaps: 5, of which 1 for review\n",
     }
 
-    expect read_file("out/review.csv")
-      == "diary,start,end,minutes,from,to,reason\n"
-        + "eli,07:40,08:00,20,home,office,the required travel doesn't fit\n"
+    expect_reviews(["eli,07:40,08:00,20,home,office,{no_travel}"])
     expect rows_of("eli", "minutes.csv") == """
       eli,sleep,510,510.01
       eli,eat,80,82.31
@@ -58,7 +57,7 @@ test "the example" with scenarios {
 // Nothing can happen in the attic. Each gap has one valid filling or none, so all is known by hand.
 test "every kind of review is written out in full, in a day that starts at midnight"
     with scenarios {
-  with_example(() => {
+  with_inputs(rules_json, diaries_csv, () => {
     write_file(
       "rules.json",
       """
@@ -154,16 +153,17 @@ fn summary_of(diaries: Str) -> Text {
   result.stdout
 }
 
-// The rows are for moves from home to the office, and each is given as far as its minutes.
-fn expect_reviews(gaps: [Str]) {
+const no_travel = "the required travel doesn't fit"
+
+// review.csv has just these rows.
+fn expect_reviews(rows: [Text]) {
   expect read_file("out/review.csv")
-    == "diary,start,end,minutes,from,to,reason\n"
-      + gaps.map(gap => "{gap},home,office,the required travel doesn't fit\n").join("")
+    == "diary,start,end,minutes,from,to,reason\n" + rows.map(row => "{row}\n").join("")
 }
 
 test "leaving out where the example's people slept changes no minutes and no review"
     with scenarios {
-  with_example(() => {
+  with_inputs(rules_json, diaries_csv, () => {
     _ = run_command("rules.json diaries.csv full")
     expect summary_of(diaries_csv.replace("sleep,home", "sleep,"))
       == "Diaries: 5, of which 3 complete\nGaps: 5, of which 1 for review\n"
@@ -175,7 +175,7 @@ test "leaving out where the example's people slept changes no minutes and no rev
 }
 
 test "in a diary without places, an impossible move doesn't keep the rest blank" with scenarios {
-  with_example(() => {
+  with_inputs(rules_json, diaries_csv, () => {
     rows = """
       fay,04:00,07:00,sleep,
       fay,07:20,12:00,work,
@@ -185,13 +185,13 @@ test "in a diary without places, an impossible move doesn't keep the rest blank"
       """
     expect summary_of(first_diary() + rows)
       == "Diaries: 2, of which 1 complete\nGaps: 2, of which 1 for review\n"
-    expect_reviews(["fay,07:00,07:20,20"])
+    expect_reviews(["fay,07:00,07:20,20,home,office,{no_travel}"])
     expect rows_of("fay", "minutes.csv").ends_with("fay,,0,20.00")
   })
 }
 
 test "the slot at each end of too short a journey gets no place, and is reviewed" with scenarios {
-  with_example(() => {
+  with_inputs(rules_json, diaries_csv, () => {
     rows = """
       gus,04:00,07:00,sleep,
       gus,07:00,07:20,bus,
@@ -202,7 +202,10 @@ test "the slot at each end of too short a journey gets no place, and is reviewed
       """
     expect summary_of(first_diary() + rows)
       == "Diaries: 2, of which 1 complete\nGaps: 3, of which 2 for review\n"
-    expect_reviews(["gus,06:50,07:00,10", "gus,07:20,07:30,10"])
+    expect_reviews([
+      "gus,06:50,07:00,10,home,office,{no_travel}",
+      "gus,07:20,07:30,10,home,office,{no_travel}",
+    ])
     expect rows_of("gus", "likeliest.csv") == """
       gus,04:00,06:50,sleep,home,place_filled
       gus,06:50,07:00,sleep,,review
@@ -219,7 +222,7 @@ test "the slot at each end of too short a journey gets no place, and is reviewed
 }
 
 test "a certain place isn't written in straight after a distant recorded one" with scenarios {
-  with_example(() => {
+  with_inputs(rules_json, diaries_csv, () => {
     rows = """
       ivy,04:00,07:00,sleep,home
       ivy,07:00,17:00,work,
@@ -228,12 +231,13 @@ test "a certain place isn't written in straight after a distant recorded one" wi
       """
     expect summary_of(first_diary() + rows)
       == "Diaries: 2, of which 1 complete\nGaps: 1, of which 1 for review\n"
-    expect_reviews(["ivy,07:00,07:10,10"])
+    expect_reviews(["ivy,07:00,07:10,10,home,office,{no_travel}"])
   })
 }
 
-test "nor is it written in straight before a distant place that has no activity" with scenarios {
-  with_example(() => {
+test "a certain place isn't written in straight before a distant place that has no activity"
+    with scenarios {
+  with_inputs(rules_json, diaries_csv, () => {
     rows = """
       jo,04:00,07:00,sleep,
       jo,07:00,08:00,,office
@@ -243,12 +247,12 @@ test "nor is it written in straight before a distant place that has no activity"
       """
     expect summary_of(first_diary() + rows)
       == "Diaries: 2, of which 1 complete\nGaps: 1, of which 1 for review\n"
-    expect_reviews(["jo,06:50,08:00,70"])
+    expect_reviews(["jo,06:50,08:00,70,home,office,{no_travel}"])
   })
 }
 
-test "a meal with no place, and the shop with no activity, are still gaps" with scenarios {
-  with_example(() => {
+test "a meal with no place, and the shop with no activity, are gaps" with scenarios {
+  with_inputs(rules_json, diaries_csv, () => {
     rows = """
       kit,04:00,07:00,sleep,
       kit,07:00,07:30,eat,
@@ -265,7 +269,7 @@ test "a meal with no place, and the shop with no activity, are still gaps" with 
 }
 
 test "a diary whose places are all certain is complete" with scenarios {
-  with_example(() => {
+  with_inputs(rules_json, diaries_csv, () => {
     diary = """
       diary,start,end,activity,place
       lu,04:00,07:00,sleep,
@@ -288,7 +292,7 @@ test "a diary whose places are all certain is complete" with scenarios {
 }
 
 test "a diary whose certain places are too far apart isn't complete" with scenarios {
-  with_example(() => {
+  with_inputs(rules_json, diaries_csv, () => {
     diary = """
       diary,start,end,activity,place
       mo,04:00,07:00,sleep,
@@ -304,7 +308,7 @@ test "a diary whose certain places are too far apart isn't complete" with scenar
 }
 
 test "the likeliest days read back as diaries, with only the reviewed gap left" with scenarios {
-  with_example(() => {
+  with_inputs(rules_json, diaries_csv, () => {
     write_file("diaries.csv", diaries_csv.replace("eli", `"Eli, ""Jr"""`))
     _ = run_command(command)
     expect run_command("rules.json out/likeliest.csv again").stdout
@@ -314,7 +318,7 @@ test "the likeliest days read back as diaries, with only the reviewed gap left" 
 }
 
 test "a mistake in an input exits with 1, and a missing input with 2" with scenarios {
-  with_example(() => {
+  with_inputs(rules_json, diaries_csv, () => {
     write_file("diaries.csv", diaries_csv.replace("walk", "run"))
     expect run_command(command)
       == failure(1, `diaries.csv: line 20: the rules have no activity "run"`)
@@ -326,34 +330,44 @@ test "a mistake in an input exits with 1, and a missing input with 2" with scena
 
 // A spreadsheet often saves "bö" this way, in Windows-1252.
 test "diaries that aren't UTF-8 are a mistake in an input, and the line is named" with scenarios {
-  with_example(() => {
+  with_inputs(rules_json, diaries_csv, () => {
     write_file("diaries.csv", diaries_csv.bytes.replace("bo,", [u8('b'), 0xf6, ',']))
     expect run_command(command) == failure(1, "diaries.csv: line 12: it isn't UTF-8 text")
   })
 }
 
-test "whatever is in an input that can be read, it's used or it's a mistake" (
+// Changes one byte of an input. The run then writes every report, or finds a mistake and writes
+// none.
+fn expect_used_or_refused(input: Str, at: Size, byte: u8, command_line: Str) {
+  var contents = read_file_bytes(input) else panic("the scene has that input")
+  contents[at % contents.size] = byte
+  write_file(input, contents)
+  result = run_command(command_line)
+  if result.exit_code != 0 {
+    expect result.exit_code == 1 and result.stderr.starts_with("daygaps: ")
+  }
+
+  expect reports_in("out").all(report => (report is not none) == (result.exit_code == 0))
+}
+
+test "whatever byte changes in the rules or the diaries, they're used or it's a mistake" (
   at: Size,
   byte: u8,
   is_in_rules: Bool,
 ) with scenarios {
   set_time_limit(120s)
-  with_example(() => {
-    name = if is_in_rules { "rules.json" } else { "diaries.csv" }
-    var contents = read_file_bytes(name) else panic("the example has that file")
-    contents[at % contents.size] = byte
-    write_file(name, contents)
-    result = run_command(command)
-    if result.exit_code != 0 {
-      expect result.exit_code == 1 and result.stderr.starts_with("daygaps: ")
-    }
-
-    expect (read_file("out/minutes.csv") is not none) == (result.exit_code == 0)
+  with_inputs(rules_json, diaries_csv, () => {
+    expect_used_or_refused(
+      if is_in_rules { "rules.json" } else { "diaries.csv" },
+      at,
+      byte,
+      command,
+    )
   })
 }
 
 test "there has to be a complete diary" with scenarios {
-  with_example(() => {
+  with_inputs(rules_json, diaries_csv, () => {
     write_file("diaries.csv", "diary,start,end,activity,place\n" + each("", "a,04:00,05:00,,\n"))
     expect run_command(command)
       == failure(1, "diaries.csv: there's no complete diary to learn from")
@@ -362,7 +376,7 @@ test "there has to be a complete diary" with scenarios {
 }
 
 test "the output never replaces an input" with scenarios {
-  with_example(() => {
+  with_inputs(rules_json, diaries_csv, () => {
     write_file("review.csv", diaries_csv)
     expect run_command("rules.json review.csv .")
       == failure(2, "review.csv would be replaced by the output")
@@ -387,7 +401,7 @@ test "the output never replaces an input" with scenarios {
 }
 
 test "a full disk exits with 3, and leaves no report of an earlier run" with scenarios {
-  with_example(() => {
+  with_inputs(rules_json, diaries_csv, () => {
     _ = run_command(command)
     write_file("diaries.csv", diaries_csv.replace("ann", "ann".repeat(1000)))
     main_host().edit_disk(disk => disk.free_bytes = 0)
@@ -413,7 +427,7 @@ fn is_part_of(found: [Text?], run: [Text?]) -> Bool {
 
 test "a kill, a power loss or a failing disk never mixes two runs' reports" with scenarios {
   set_time_limit(120s)
-  with_example(() => {
+  with_inputs(rules_json, diaries_csv, () => {
     write_file("other.csv", other_diaries())
     expect run_command(command).exit_code == 0
     expect run_command("rules.json other.csv reference").exit_code == 0
@@ -451,7 +465,7 @@ const all_private = "likeliest.csv 600, means.csv 600, minutes.csv 600, review.c
 
 test "a report keeps the permissions of the one it replaces, and a new one is private"
     with scenarios {
-  with_example(() => {
+  with_inputs(rules_json, diaries_csv, () => {
     _ = run_command(command)
     expect modes() == all_private
 
@@ -473,7 +487,7 @@ test "a report keeps the permissions of the one it replaces, and a new one is pr
 
 test "wherever a run is cut short, nothing that it wrote is open to more people" with scenarios {
   set_time_limit(120s)
-  with_example(() => {
+  with_inputs(rules_json, diaries_csv, () => {
     _ = run_command(command)
     for report in Report.all { set_mode(report.file_name, 0o600) }
 
@@ -490,7 +504,7 @@ test "wherever a run is cut short, nothing that it wrote is open to more people"
 }
 
 test "private reports are still private after a run that lost them" with scenarios {
-  with_example(() => {
+  with_inputs(rules_json, diaries_csv, () => {
     _ = run_command(command)
     for report in Report.all { set_mode(report.file_name, 0o600) }
     write_file("long.csv", diaries_csv.replace("ann", "ann".repeat(1000)))
@@ -504,7 +518,7 @@ test "private reports are still private after a run that lost them" with scenari
 
 test "a link into a folder that this user can't open is replaced by a private report"
     with scenarios {
-  with_example(() => {
+  with_inputs(rules_json, diaries_csv, () => {
     write_file("out/locked/kept.csv", "earlier")
     main_host().run_function(() => {
       file_details.make_symlink("locked/kept.csv", "out/review.csv") catch e { panic("{e}") }
@@ -520,7 +534,7 @@ test "a link into a folder that this user can't open is replaced by a private re
 
 test "an output folder that ends in /. is the same as without, whether or not it exists"
     with scenarios {
-  with_sleepovers(usual_sleep, sleepovers_and(""), () => {
+  with_inputs(sleepover_rules, sleepovers_and(""), () => {
     if each(true, false) { write_file("out/about.txt", "Reports go here.\n") }
     expect run_command("{command}{each("/.", "/./.", "//.")}") == CommandResult {
       stdout: "Diaries: 2, of which 2 complete\nGaps: 0, of which 0 for review\n",
@@ -533,14 +547,14 @@ test "an output folder that ends in /. is the same as without, whether or not it
 }
 
 test "two runs into one folder act as if one ran after the other" with scenarios {
-  with_example(() => {
+  with_inputs(rules_json, diaries_csv, () => {
     write_file("other.csv", other_diaries())
     check_concurrent(command, "rules.json other.csv out")
   })
 }
 
 test "recorded slots that break the rules are kept, with a warning" with scenarios {
-  with_example(() => {
+  with_inputs(rules_json, diaries_csv, () => {
     rows = each(
       "fay,09:00,10:00,sleep,office\n",
       "fay,09:00,09:10,eat,home\nfay,09:10,09:30,bus,\nfay,09:30,10:00,work,office\n",
@@ -555,7 +569,7 @@ test "recorded slots that break the rules are kept, with a warning" with scenari
 }
 
 test "the warning counts the diaries that break the rules, and names the first" with scenarios {
-  with_example(() => {
+  with_inputs(rules_json, diaries_csv, () => {
     rows = "gus,09:00,10:00,sleep,office\nfay,09:00,10:00,work,home\n"
     write_file("diaries.csv", diaries_csv + rows)
     expect run_command(command).stderr
@@ -603,11 +617,6 @@ const evening_diaries = """
 
 const evening_summary = "Diaries: 4, of which 2 complete\nGaps: 3, of which 1 for review\n"
 
-fn with_evenings(scene: fn()) {
-  files = [("rules.json", evening_rules.bytes), ("diaries.csv", evening_diaries.bytes)]
-  scenarios.run(main, autostart: false, files: files, scene)
-}
-
 // Returns the diary's minutes of each activity, in the order of the rules.
 fn expected_minutes(diary: Str) -> Text {
   rows = rows_of(diary, "minutes.csv").lines().filter(row => not row.starts_with("{diary},,"))
@@ -616,12 +625,12 @@ fn expected_minutes(diary: Str) -> Text {
 
 fn expect_evenings(options: Str, summary: Str, cy: Str, di: Str) {
   expect run_command("{command} {options}") == CommandResult { stdout: summary }
-  expect_reviews(["di,07:00,07:20,20"])
+  expect_reviews(["di,07:00,07:20,20,home,office,{no_travel}"])
   expect expected_minutes("cy") == cy and expected_minutes("di") == di
 }
 
-test "with no options, the other columns are ignored" with scenarios {
-  with_evenings(() => {
+test "columns of groups and weights are ignored unless an option names them" with scenarios {
+  with_inputs(evening_rules, evening_diaries, () => {
     expect_evenings("", evening_summary, "380.08 409.23 583.42 67.27", "380.08 409.23 593.42 37.27")
     expect read_file("out/means.csv") == """
       group,diaries,activity,mean_minutes,filled_minutes
@@ -636,7 +645,7 @@ test "with no options, the other columns are ignored" with scenarios {
 }
 
 test "periods fill an evening from other evenings" with scenarios {
-  with_evenings(() => {
+  with_inputs(evening_rules, evening_diaries, () => {
     expect_evenings(
       "--period 120",
       evening_summary,
@@ -647,7 +656,7 @@ test "periods fill an evening from other evenings" with scenarios {
 }
 
 test "a period has to be whole slots, and divide the day" with scenarios {
-  with_evenings(() => {
+  with_inputs(evening_rules, evening_diaries, () => {
     result =
       run_command("{command} --period {each("70", "0", "-120", "15", "2880", "2h", "120.0")}")
     expect result.exit_code == 2 and result.stdout == "" and result.stderr.contains("--period")
@@ -658,8 +667,9 @@ test "a period has to be whole slots, and divide the day" with scenarios {
 const grouped_summary = evening_summary + "Groups: 3, of which 1 with no complete diary\n"
 
 // The nearest hundredth to cy's tv is 341.96, but then the day would total 1440.01.
-test "a group is filled from its own diaries, or as before if none is complete" with scenarios {
-  with_evenings(() => {
+test "a group is filled from its own diaries, or from the survey's if none is complete"
+    with scenarios {
+  with_inputs(evening_rules, evening_diaries, () => {
     expect_evenings(
       "--by kind",
       grouped_summary,
@@ -673,7 +683,7 @@ test "a group is filled from its own diaries, or as before if none is complete" 
 }
 
 test "a diary in two groups is a mistake" with scenarios {
-  with_evenings(() => {
+  with_inputs(evening_rules, evening_diaries, () => {
     row = "cy,17:30,19:00,tv,home,"
     write_file("diaries.csv", evening_diaries.replace(row, row + "Worker"))
     expect run_command("{command} --by kind")
@@ -682,8 +692,8 @@ test "a diary in two groups is a mistake" with scenarios {
   })
 }
 
-test "naming one of the five columns is a wrong command line" with scenarios {
-  with_evenings(() => {
+test "--by and --weight can't name one of the five standard columns" with scenarios {
+  with_inputs(evening_rules, evening_diaries, () => {
     option = each("--by", "--weight")
     result = run_command("{command} {option} {each("diary", "Start", "END", "activity", "place")}")
     expect result.exit_code == 2 and result.stderr.contains("can't be diary, start")
@@ -694,8 +704,9 @@ test "naming one of the five columns is a wrong command line" with scenarios {
 const all_options = "--period 120 --by kind --weight wt"
 
 // The nearest hundredth to the workers' work is 571.47, but then their day would total 1440.01.
-test "all three options give the survey's table" with scenarios {
-  with_evenings(() => {
+test "periods, groups and weights together give the means of the survey and each group"
+    with scenarios {
+  with_inputs(evening_rules, evening_diaries, () => {
     expect_evenings(
       all_options,
       grouped_summary,
@@ -731,7 +742,7 @@ test "all three options give the survey's table" with scenarios {
 
 test "weights change only means.csv, and a diary that weighs 0 is still learned from"
     with scenarios {
-  with_evenings(() => {
+  with_inputs(evening_rules, evening_diaries, () => {
     write_file("diaries.csv", evening_diaries.replace("retired,0.5", "retired,0"))
     _ = run_command("rules.json diaries.csv plain")
     expect run_command("{command} --weight wt") == CommandResult { stdout: evening_summary }
@@ -744,7 +755,7 @@ test "weights change only means.csv, and a diary that weighs 0 is still learned 
 
 test "a diary with no weight, and a group or a survey that weighs nothing, are mistakes"
     with scenarios {
-  with_evenings(() => {
+  with_inputs(evening_rules, evening_diaries, () => {
     write_file("diaries.csv", evening_diaries.replace("worker,1.5", "worker,"))
     expect run_command("{command} --weight wt")
       == failure(1, `diaries.csv: "cy" has no row with a value in the column "wt"`)
@@ -763,16 +774,8 @@ test "whatever byte changes in diaries with groups and weights, they're used or 
   byte: u8,
 ) with scenarios {
   set_time_limit(120s)
-  with_evenings(() => {
-    var contents = copy evening_diaries.bytes
-    contents[at % contents.size] = byte
-    write_file("diaries.csv", contents)
-    result = run_command("{command} {all_options}")
-    if result.exit_code != 0 {
-      expect result.exit_code == 1 and result.stderr.starts_with("daygaps: ")
-    }
-
-    expect (read_file("out/means.csv") is not none) == (result.exit_code == 0)
+  with_inputs(evening_rules, evening_diaries, () => {
+    expect_used_or_refused("diaries.csv", at, byte, "{command} {all_options}")
   })
 }
 
@@ -789,12 +792,8 @@ const rushed_diary = """
   di,17:30,21:00,tv,friend
   """
 
-const usual_sleep = `{ "sleep": "home" }`
-
-fn with_sleepovers(usual_places: Str, diaries: Str, scene: fn()) {
-  rules = sleepover_rules.replace(usual_sleep, usual_places)
-  files = [("rules.json", rules.bytes), ("diaries.csv", diaries.bytes)]
-  scenarios.run(main, autostart: false, files: files, scene)
+fn rules_with(usual_places: Str) -> Text {
+  sleepover_rules.replace(`{ "sleep": "home" }`, usual_places)
 }
 
 // Each sleep that had no place is at home, and bo's last is where bo wrote it.
@@ -808,7 +807,7 @@ fn expect_usual_sleep(diaries: Str) {
 }
 
 test "diaries that only lack a usual place are complete" with scenarios {
-  with_sleepovers(usual_sleep, sleepover_diaries, () => {
+  with_inputs(sleepover_rules, sleepover_diaries, () => {
     expect run_command(command) == CommandResult {
       stdout: "Diaries: 3, of which 2 complete\nGaps: 1, of which 0 for review\n",
     }
@@ -823,10 +822,10 @@ const rushed_summary = "Diaries: 4, of which 2 complete\nGaps: 4, of which 1 for
 
 test "an activity's only place may be its usual one" with scenarios {
   diaries = sleepover_diaries + rushed_diary
-  with_sleepovers(`{ "sleep": "home", "work": "office" }`, diaries, () => {
+  with_inputs(rules_with(`{ "sleep": "home", "work": "office" }`), diaries, () => {
     expect run_command(command) == CommandResult { stdout: rushed_summary }
     expect_usual_sleep(diaries)
-    expect_reviews(["di,07:30,07:50,20"])
+    expect_reviews(["di,07:30,07:50,20,home,office,{no_travel}"])
     expect expected_minutes("cy") == "540.02 28.67 270.05 540.45 60.81"
     expect expected_minutes("di") == "361.23 61.19 440.34 524.40 32.84"
   })
@@ -834,7 +833,7 @@ test "an activity's only place may be its usual one" with scenarios {
 
 test "a blank slot may still be filled with sleep away from its usual place" with scenarios {
   rows = "ed,04:00,23:30,sleep,friend\ned,23:40,04:00,sleep,friend\n"
-  with_sleepovers(usual_sleep, sleepover_diaries + rows, () => {
+  with_inputs(sleepover_rules, sleepover_diaries + rows, () => {
     _ = run_command(command)
     expect rows_of("ed", "likeliest.csv").contains("ed,23:30,23:40,sleep,friend,filled")
   })
@@ -854,19 +853,19 @@ fn with_kinds(diaries: Str) -> Text {
 
 test "usual places work with periods and groups" with scenarios {
   diaries = sleepover_diaries + rushed_diary
-  with_sleepovers(usual_sleep, with_kinds(diaries), () => {
+  with_inputs(sleepover_rules, with_kinds(diaries), () => {
     expect run_command("{command} --period 120 --by kind")
       == CommandResult { stdout: rushed_summary + "Groups: 3, of which 1 with no complete diary\n" }
 
     expect_usual_sleep(diaries)
-    expect_reviews(["di,07:30,07:50,20"])
+    expect_reviews(["di,07:30,07:50,20,home,office,{no_travel}"])
     expect expected_minutes("cy") == "540.00 29.98 270.00 540.00 60.02"
     expect expected_minutes("di") == "379.88 60.85 424.12 523.10 32.05"
   })
 }
 
 test "with no usual place, every night is a gap" with scenarios {
-  with_sleepovers("\{}", sleepover_diaries, () => {
+  with_inputs(rules_with("\{}"), sleepover_diaries, () => {
     expect run_command(command)
       == failure(1, "diaries.csv: there's no complete diary to learn from")
     expect reports_in("out").all(report => report is none)
@@ -892,7 +891,7 @@ test "a wrong usual place is a mistake in the rules, and nothing is written" wit
       `"sleep" can't have the usual place "hotel": that isn't one of its places`,
     ),
   )
-  with_sleepovers(usual_places, sleepover_diaries, () => {
+  with_inputs(rules_with(usual_places), sleepover_diaries, () => {
     expect run_command(command) == failure(1, "rules.json: {message}")
     expect reports_in("out").all(report => report is none)
   })
@@ -909,7 +908,7 @@ test "nobody is moved to a usual place without the required travel" with scenari
     gus,14:00,14:10,sleep,
     gus,14:10,04:00,tv,friend
     """
-  with_sleepovers(usual_sleep, sleepover_diaries + rows, () => {
+  with_inputs(sleepover_rules, sleepover_diaries + rows, () => {
     expect run_command(command) == CommandResult {
       stdout: "Diaries: 6, of which 2 complete\nGaps: 4, of which 0 for review\n",
     }
@@ -958,7 +957,7 @@ const night_at_friend = "23:00,04:00,sleep,friend,place_filled"
 const two_gaps_summary = "Diaries: 4, of which 2 complete\nGaps: 2, of which 0 for review\n"
 
 test "someone who stays over sleeps at the friend's all night" with scenarios {
-  with_sleepovers(usual_sleep, sleepovers_and(visit("stay", "23:00")), () => {
+  with_inputs(sleepover_rules, sleepovers_and(visit("stay", "23:00")), () => {
     expect run_command(command) == CommandResult {
       stdout: "Diaries: 3, of which 2 complete\nGaps: 1, of which 0 for review\n",
     }
@@ -970,7 +969,8 @@ test "someone who stays over sleeps at the friend's all night" with scenarios {
   })
 }
 
-test "so does someone who wakes up there, or has a nap there" with scenarios {
+test "someone who wakes up or has a nap at a friend's sleeps there, and not at home"
+    with scenarios {
   rows = """
     wake,04:00,08:00,sleep,
     wake,08:00,09:00,eat,friend
@@ -981,7 +981,7 @@ test "so does someone who wakes up there, or has a nap there" with scenarios {
     nap,14:00,15:00,sleep,
     nap,15:00,04:00,tv,friend
     """
-  with_sleepovers(usual_sleep, sleepovers_and(rows), () => {
+  with_inputs(sleepover_rules, sleepovers_and(rows), () => {
     expect run_command(command) == CommandResult { stdout: two_gaps_summary }
     expect_reviews([])
     expect rows_of("wake", "likeliest.csv") == """
@@ -999,7 +999,7 @@ test "so does someone who wakes up there, or has a nap there" with scenarios {
 
 test "a blank before sleep leads home only if it's long enough for the journey" with scenarios {
   rows = visit("short", "22:50") + visit("enough", "22:40")
-  with_sleepovers(usual_sleep, sleepovers_and(rows), () => {
+  with_inputs(sleepover_rules, sleepovers_and(rows), () => {
     expect run_command(command) == CommandResult { stdout: two_gaps_summary }
     expect_reviews([])
     expect_visit("short", "22:50", ["22:50,23:00,tv,friend,filled", night_at_friend])
@@ -1020,14 +1020,12 @@ test "a stretch that can't have all its usual places is filled or reviewed witho
     late,08:00,22:00,work,
     late,22:00,04:00,sleep,
     """
-  with_sleepovers(`{ "sleep": "home", "eat": "home" }`, sleepovers_and(rows), () => {
+  with_inputs(rules_with(`{ "sleep": "home", "eat": "home" }`), sleepovers_and(rows), () => {
     expect run_command(command) == CommandResult {
       stdout: "Diaries: 4, of which 2 complete\nGaps: 2, of which 1 for review\n",
     }
 
-    expect read_file("out/review.csv")
-      == "diary,start,end,minutes,from,to,reason\n"
-        + "late,22:00,04:00,360,office,,the required travel doesn't fit\n"
+    expect_reviews(["late,22:00,04:00,360,office,,{no_travel}"])
     expect_visit("both", "21:00", [
       "21:00,22:00,eat,friend,place_filled",
       "22:00,23:00,sleep,friend,filled",
@@ -1044,9 +1042,9 @@ test "a stretch that can't have all its usual places is filled or reviewed witho
   })
 }
 
-test "nights away are the same with periods and groups" with scenarios {
+test "a night at a friend's is spent there with periods and groups too" with scenarios {
   diaries = sleepovers_and(visit("stay", "23:00") + visit("short", "22:50").trim())
-  with_sleepovers(usual_sleep, with_kinds(diaries), () => {
+  with_inputs(sleepover_rules, with_kinds(diaries), () => {
     expect run_command("{command} --period 120 --by kind") == CommandResult {
       stdout: two_gaps_summary + "Groups: 2, of which 0 with no complete diary\n",
     }
