@@ -11,6 +11,28 @@ pub fn with_inputs(rules: [u8], diaries: Str, scene: fn()) {
   scenarios.run(main, autostart: false, files: files, scene)
 }
 
+// The way to the office takes longer than the way back.
+pub const commute_rules = """
+  \{
+    "day_starts": "00:00",
+    "places": ["home", "office"],
+    "activities": \{ "sleep": ["home"], "work": ["office"] },
+    "travel_activities": ["bus"],
+    "travel_minutes": \{ "home": \{ "office": 25 }, "office": \{ "home": 10 } }
+  }
+  """
+
+// The header and one complete diary.
+pub const commute_diary = """
+  diary,start,end,activity,place
+  ann,00:00,08:00,sleep,home
+  ann,08:00,08:30,bus,
+  ann,08:30,17:00,work,office
+  ann,17:00,17:10,bus,
+  ann,17:10,24:00,sleep,home
+
+  """
+
 pub fn failure(exit_code: Int, message: Str) -> CommandResult {
   CommandResult { exit_code, stderr: "daygaps: {message}\n" }
 }
@@ -180,5 +202,55 @@ test "the likeliest days read back as diaries, with only the reviewed gap left" 
     expect run_command("rules.json out/likeliest.csv again").stdout
       == "Diaries: 5, of which 4 complete\nGaps: 1, of which 1 for review\n"
     expect read_file("again/review.csv") == read_file("out/review.csv")
+  })
+}
+
+test "a gap that's too short one way goes for review, in every run on the results" with scenarios {
+  diaries = """
+    Place,Activity,note,End,Start,Diary
+    home,sleep,,24:00,17:10,ann
+    office,work,"late, again",17:00,8:20,bo
+    home,sleep,,08:00,00:00,ann
+    ,bus,,17:10,17:00,ann
+    home,sleep,,00:00,17:10,bo
+    ,bus,,08:30,08:00,ann
+    home,sleep,,08:00,00:00,bo
+    office,work,,17:00,08:30,ann
+
+    """
+  with_inputs(commute_rules, diaries, () => {
+    expect run_command(command) == CommandResult {
+      stdout: "Diaries: 2, of which 1 complete\nGaps: 2, of which 1 for review\n",
+    }
+
+    expect rows_of("bo", "minutes.csv")
+      == "bo,sleep,890,890.00\nbo,work,520,520.00\nbo,bus,0,10.00\nbo,,0,20.00"
+    expect_reviews(["bo,08:00,08:20,20,home,office,{no_travel}"])
+
+    expect run_command("rules.json out/likeliest.csv again") == CommandResult {
+      stdout: "Diaries: 2, of which 1 complete\nGaps: 1, of which 1 for review\n",
+    }
+
+    expect read_file("again/review.csv") == read_file("out/review.csv")
+
+    reports = reports_in("out")
+    expect run_command("rules.json out/likeliest.csv out")
+      == failure(2, "out/likeliest.csv would be replaced by the output")
+    expect reports_in("out") == reports
+  })
+}
+
+test "a gap at a place where nothing can happen goes for review" with scenarios {
+  rules = commute_rules
+    .replace(`"home", "office"]`, `"home", "office", "attic"]`)
+    .replace(`{ "home": 10 }`, `{ "home": 10, "attic": 10 }, "attic": { "office": 25 }`)
+  with_inputs(rules, commute_diary + "dee,00:00,23:00,sleep,home\ndee,23:00,24:00,,attic\n", () => {
+    expect run_command(command) == CommandResult {
+      stdout: "Diaries: 2, of which 1 complete\nGaps: 1, of which 1 for review\n",
+    }
+
+    expect_reviews([
+      "dee,23:00,00:00,60,home,attic,no activity can happen where the diary requires",
+    ])
   })
 }

@@ -4,7 +4,7 @@ import io
 import server/scenarios {
   CommandResult, check_concurrent, main_host, read_file, run_command, write_file,
 }
-import ../main { command, failure, reports_in, with_inputs }
+import ../main { command, commute_diary, commute_rules, failure, reports_in, with_inputs }
 import ../reports { Report }
 import ../samples { diaries_csv, rules_json }
 
@@ -62,6 +62,14 @@ test "the output never replaces an input" with scenarios {
     expect run_command("rules.json {name} .")
       == failure(2, "{name} would be replaced by the output")
     expect read_file(name) == diaries_csv
+  })
+}
+
+test "a file in the output folder's place exits with 3, and is left alone" with scenarios {
+  with_inputs(commute_rules, commute_diary, () => {
+    write_file("out", "not a folder\n")
+    expect run_command(command) == failure(3, `"out": it isn't a folder`)
+    expect read_file("out") == "not a folder\n"
   })
 }
 
