@@ -1,7 +1,6 @@
 // daygaps RULES DIARIES OUT [--period MINUTES] [--by COLUMN] [--weight COLUMN]
 import cli
 import file_changes
-import file_details
 import io
 import parallel
 import system
@@ -11,7 +10,8 @@ import ./diaries { Diary, ExtraColumn, ExtraColumns, read_diaries }
 import ./gaps { count_gaps }
 import ./groups { Group, complete_all, complete_by_group, find_groups, whole_survey }
 import ./model { Model }
-import ./reports { Report, Results }
+import ./output_folder { find_replaced_input, save_reports }
+import ./reports { Results }
 import ./rules { Rules }
 
 // Every file is made in one way, and is private from the start unless it replaces another.
@@ -65,21 +65,13 @@ fn load_diaries(file: cli.File, rules: Rules, extra: ExtraColumns) -> List<Diary
   }
 }
 
-// What this name leads to, even outside the folder. A link that can't be followed leads to nothing.
-fn look_up(folder: Path, name: Str) -> system.Stat? {
-  path: Path = "{folder}/{name}"
-  if file_details.metadata(path, follow: false)?.kind != :link { return io.stat(path) }
-  io.stat(path.any_links()) catch io.Error { reason: :denied | :invalid, .. } { none }
-}
-
 fn refuse_to_replace_inputs(options: Options) {
-  for name in Report.all.flat_map(report => ["{report.file_name}", report.draft_name()]) {
-    output = look_up(options.out.path(), name) else continue
-    for input in [options.rules, options.diaries] {
-      if io.stat(input.path()) is some(file) and file.is_same_file(output) {
-        fail Failure.cant_start("{input.text()} would be replaced by the output")
-      }
-    }
+  replaced = find_replaced_input(options.out.path(), [options.rules, options.diaries]) catch e {
+    fail Failure.cant_start("{e}")
+  }
+
+  if replaced is some(input) {
+    fail Failure.cant_start("{input.text()} would be replaced by the output")
   }
 }
 
@@ -91,53 +83,6 @@ fn refuse_zero_weights(file: cli.File, diaries: [Diary], groups: [Group]) {
 
   if whole_survey(diaries).weighs_nothing(diaries) {
     fail Failure.bad_input("{file.text()}: the survey's weights are all zero")
-  }
-}
-
-// The name of the file whose permissions the report takes, if there is one. It has to be in this
-// very folder, since another may keep out people whom the file itself lets in.
-fn earlier_file(folder: Path, opened: io.Folder, report: Report) -> Text? {
-  earlier = try look_up(folder, report.file_name)
-  if earlier.kind != :file { return none }
-  if opened.stat(report.file_name)?.kind == :file { return report.file_name }
-  opened.list().first_where(entry => entry.stat.is_same_file(earlier))?.name
-}
-
-fn remove_drafts(folder: Path) {
-  for report in Report.all { io.remove("{folder}/{report.draft_name()}") }
-}
-
-// An earlier run's reports all go before anything is written, so that a run that's cut short can't
-// leave a mix of both. The drafts have taken their permissions by then.
-fn save_reports(folder: Path, rules: Rules, results: Results) {
-  // A power loss could undo a removal that wasn't synced, and keep a later save.
-  claim before io.remove(_, durable) { durable }
-
-  io.make_folders(folder)
-  opened = io.Folder.open_to_edit(folder)
-  _lock = opened.lock()
-  remove_drafts(folder)  // A run that was killed may have left some.
-  {
-    // These are all found first, or a broken link could come to lead to a draft.
-    earlier = Report.all.map(report => (report, earlier_file(folder, opened, report)))
-    drafts = earlier.map(((report, replacing)) => {
-      (report, opened.create_new(report.draft_name(), replacing, mode: 0o600))
-    })
-
-    for report in Report.all { io.remove("{folder}/{report.file_name}") }
-    for (report, draft) in take drafts {
-      file_changes.write_from(
-        draft,
-        0,
-        (edit out) => report.write(rules, results, rows => out.add(rows)),
-      )
-      draft.sync()  // The rename wouldn't sync a draft whose permissions keep this user out.
-      draft.close()
-      io.rename("{folder}/{report.draft_name()}", "{folder}/{report.file_name}")
-    }
-  } catch e {
-    remove_drafts(folder) catch _ {}  // The first failure is the one to report.
-    fail e
   }
 }
 
@@ -158,7 +103,7 @@ fn run(options: Options) {
   rules = load_rules(options.rules)
   extra = ExtraColumns { group: options.by, weight: options.weight }
   recorded = load_diaries(options.diaries, rules, extra)
-  refuse_to_replace_inputs(options) catch io.Error(e) { fail Failure.cant_start("{e}") }
+  refuse_to_replace_inputs(options)
 
   // From here on a certain or usual place counts as recorded. Only the reports tell them apart.
   diaries = recorded.map(diary => Diary { ..diary, slots: with_given_places(rules, diary.slots) })

@@ -1,6 +1,7 @@
 // Runs the real main on a simulated machine. This file has the shared helpers, and the tests of
 // what the reports say. The command's other tests are in command/, with a file for each subject.
 import server/scenarios { CommandResult, read_file, read_file_bytes, run_command, write_file }
+import ./reports { Report }
 import ./samples { diaries_csv, rules_json }
 
 pub const command = "rules.json diaries.csv out"

@@ -16,9 +16,6 @@ pub table Report | file_name: Str  | header: Str {
 // All that the reports say. The diaries are as they were recorded, and each has a completion.
 pub data Results { diaries: [Diary], completions: [Completion], groups: List<GroupMeans> }
 
-// The report is written under this name, and then renamed.
-pub fn Report.draft_name(self) -> Text { ".{@file_name}.draft" }
-
 // Passes the report to `add` a diary or a group at a time, so that it's never all in memory.
 pub fn Report.write<E>(self, rules: Rules, results: Results, add: fn(Str) fails E) {
   add(@header)

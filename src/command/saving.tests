@@ -73,6 +73,15 @@ test "a file in the output folder's place exits with 3, and is left alone" with 
   })
 }
 
+test "a folder that's in a report's place and isn't empty exits with 3, and is named"
+    with scenarios {
+  with_inputs(rules_json, diaries_csv, () => {
+    write_file("out/minutes.csv/kept", "earlier")
+    expect run_command("{command}/.") == failure(3, `"out/minutes.csv": the folder isn't empty`)
+    expect read_file("out/minutes.csv/kept") == "earlier"
+  })
+}
+
 test "a full disk exits with 3, and leaves no report of an earlier run" with scenarios {
   with_inputs(rules_json, diaries_csv, () => {
     _ = run_command(command)
