@@ -17,9 +17,11 @@ pub fn whole_survey(diaries: [Diary]) -> Group {
   Group { name: "", positions: List.filled_by(diaries.size, position => position) }
 }
 
-// Returns the groups in the order of their first diaries.
+// Returns the groups in the order of their first diaries. Unless a column gave them, there are
+// none.
 pub fn find_groups(diaries: [Diary]) -> List<Group> {
   whole_survey(diaries).positions
+    .filter(position => not diaries[position].group.is_empty())
     .group_by(position => copy diaries[position].group)
     .map((name, positions) => Group { name, positions })
 }
@@ -32,9 +34,19 @@ pub fn Group.weighs_nothing(self, diaries: [Diary]) -> Bool {
   @positions.all(position => diaries[position].weight.is_zero())
 }
 
-// Returns a completion for each diary, in the survey's order. A group's chances can be large, so
-// they're only kept while its diaries are filled.
-pub fn complete_by_group(model: Model, diaries: [Diary], groups: [Group]) -> List<Completion> {
+// Returns a completion for each diary, in the survey's order.
+pub fn complete_survey(model: Model, diaries: [Diary], groups: [Group]) -> List<Completion> {
+  claim result.size == diaries.size
+  claim every at, completion in result {
+    has_reviews_of(model.rules, diaries[at].slots, completion)
+  }
+
+  if groups.is_empty() { return complete_all(model, diaries) }
+  complete_by_group(model, diaries, groups)
+}
+
+// A group's chances can be large, so they're only kept while its diaries are filled.
+fn complete_by_group(model: Model, diaries: [Diary], groups: [Group]) -> List<Completion> {
   claim result.size == diaries.size
   claim every at, completion in result {
     has_reviews_of(model.rules, diaries[at].slots, completion)
@@ -75,7 +87,7 @@ fn Group.complete_members(self, model: Model, diaries: [Diary]) -> List<Completi
   }
 }
 
-pub fn complete_all(model: Model, diaries: [Diary]) -> List<Completion> {
+fn complete_all(model: Model, diaries: [Diary]) -> List<Completion> {
   claim result.size == diaries.size
   claim every at, completion in result {
     has_reviews_of(model.rules, diaries[at].slots, completion)

@@ -2,17 +2,12 @@
 import cli
 import file_changes
 import io
-import parallel
 import system
-import ./certainty { with_given_places }
-import ./day { PeriodMinutes, is_complete }
+import ./day { PeriodMinutes }
 import ./diaries { Diary, ExtraColumn, ExtraColumns, read_diaries }
-import ./gaps { count_gaps }
-import ./groups { Group, complete_all, complete_by_group, find_groups, whole_survey }
-import ./model { Model }
 import ./output_folder { find_replaced_input, save_reports }
-import ./reports { Results }
 import ./rules { Rules }
+import ./survey { Survey }
 
 // Every file is made in one way, and is private from the start unless it replaces another.
 claim before io.Folder.create_new(_, _, _, mode, _) { mode == 0o600 }
@@ -75,69 +70,29 @@ fn refuse_to_replace_inputs(options: Options) {
   }
 }
 
-// There would be no mean.
-fn refuse_zero_weights(file: cli.File, diaries: [Diary], groups: [Group]) {
-  if groups.first_where(group => group.weighs_nothing(diaries)) is some(group) {
-    fail Failure.bad_input("{file.text()}: the weights in the group \"{group.name}\" are all zero")
-  }
-
-  if whole_survey(diaries).weighs_nothing(diaries) {
-    fail Failure.bad_input("{file.text()}: the survey's weights are all zero")
+fn load_survey(options: Options) -> Survey {
+  rules = load_rules(options.rules)
+  extra = ExtraColumns { group: options.by, weight: options.weight }
+  recorded = load_diaries(options.diaries, rules, extra)
+  refuse_to_replace_inputs(options)
+  Survey.new(rules, recorded) catch e {
+    fail Failure.bad_input("{options.diaries.text()}: {e.message}")
   }
 }
 
 // Many such diaries suggest a mistake in the rules, which would spoil the fillings too.
-fn warn_of_broken_rules(rules: Rules, diaries: [Diary]) {
-  ids = diaries.filter_map(diary => if rules.is_broken_by(diary.slots) {
-    diary.id[..]
-  } else {
-    none
-  })
-
+fn warn_of_broken_rules(ids: [Str]) {
   first = ids.first() else return
   count = system.unquoted_line(ids.size.with_noun("diary", "diaries"))
   Log.line("daygaps: recorded slots break the rules in {count}, and are kept. The first is {first}")
 }
 
 fn run(options: Options) {
-  rules = load_rules(options.rules)
-  extra = ExtraColumns { group: options.by, weight: options.weight }
-  recorded = load_diaries(options.diaries, rules, extra)
-  refuse_to_replace_inputs(options)
-
-  // From here on a certain or usual place counts as recorded. Only the reports tell them apart.
-  diaries = recorded.map(diary => Diary { ..diary, slots: with_given_places(rules, diary.slots) })
-  complete_diaries = diaries.count(diary => is_complete(diary.slots))
-  if complete_diaries == 0 {
-    fail Failure.bad_input("{options.diaries.text()}: there's no complete diary to learn from")
-  }
-
-  groups = if options.by is none { [] } else { find_groups(diaries) }
-  refuse_zero_weights(options.diaries, diaries, groups)
-  warn_of_broken_rules(rules, diaries)
-  model = Model.learn(rules, diaries, options.period)
-  completions = if options.by is none {
-    complete_all(model, diaries)
-  } else {
-    complete_by_group(model, diaries, groups)
-  }
-
-  means = parallel.map([whole_survey(diaries)] + groups, group => {
-    group.means(diaries, completions, rules.activities.size)
-  })
-
-  results = Results { diaries: recorded, completions, groups: means }
-  save_reports(options.out.path(), rules, results) catch e { fail Failure.cant_save("{e}") }
-
-  reviews = completions.sum(completion => completion.reviews.size)
-  Console.print("Diaries: {diaries.size}, of which {complete_diaries} complete")
-  Console.print(
-    "Gaps: {diaries.sum(diary => count_gaps(diary.slots))}, of which {reviews} for review"
-  )
-  if options.by is not none {
-    unlearned = groups.count(group => group.count_complete(diaries) == 0)
-    Console.print("Groups: {groups.size}, of which {unlearned} with no complete diary")
-  }
+  survey = load_survey(options)
+  warn_of_broken_rules(survey.rule_breakers())
+  results = survey.results(options.period)
+  save_reports(options.out.path(), survey.rules, results) catch e { fail Failure.cant_save("{e}") }
+  for line in survey.summary(results) { Console.print(line) }
 }
 
 // Prints the message on standard error, with any control characters escaped, and returns the code.

@@ -14,7 +14,7 @@ pub table Report | file_name: Str  | header: Str {
 }
 
 // All that the reports say. The diaries are as they were recorded, and each has a completion.
-pub data Results { diaries: [Diary], completions: [Completion], groups: List<GroupMeans> }
+pub data Results { diaries: [Diary], completions: List<Completion>, groups: List<GroupMeans> }
 
 // Passes the report to `add` a diary or a group at a time, so that it's never all in memory.
 pub fn Report.write<E>(self, rules: Rules, results: Results, add: fn(Str) fails E) {
