@@ -1,5 +1,5 @@
 import random
-import ./completion { complete }
+import ./filled_day { fill_day }
 import ./oracle { valid_fillings }
 import ./samples { day_of, example_rules, rules_json, slots_of }
 import ./worlds { World, anchor_at, far_world, random_world }
@@ -114,7 +114,7 @@ test "a usual place is given exactly where its stretch can have them all, and ch
     recorded = random_day(edit rng, world)
     (without, given) =
       (with_given_places(model.rules, recorded), with_given_places(rules, recorded))
-    expect complete(model, given).reviews == complete(model, without).reviews
+    expect fill_day(model, given).reviews == fill_day(model, without).reviews
 
     ends = List
       .filled_by(144, time => time)

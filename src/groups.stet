@@ -1,6 +1,6 @@
 // The groups of diaries that are filled from their own habits, and that have their own means.
 import parallel
-import ./completion { Completion, complete, has_reviews_of }
+import ./filled_day { FilledDay, fill_day, has_reviews_of }
 import ./day { is_complete }
 import ./diaries { Diary }
 import ./means { Mean, Member, weighted_means }
@@ -34,78 +34,78 @@ pub fn Group.weighs_nothing(self, diaries: [Diary]) -> Bool {
   @positions.all(position => diaries[position].weight.is_zero())
 }
 
-// Returns a completion for each diary, in the survey's order.
-pub fn complete_survey(model: Model, diaries: [Diary], groups: [Group]) -> List<Completion> {
+// Returns a filled day for each diary, in the survey's order.
+pub fn fill_survey(model: Model, diaries: [Diary], groups: [Group]) -> List<FilledDay> {
   claim result.size == diaries.size
-  claim every at, completion in result {
-    has_reviews_of(model.rules, diaries[at].slots, completion)
+  claim every at, filled_day in result {
+    has_reviews_of(model.rules, diaries[at].slots, filled_day)
   }
 
-  if groups.is_empty() { return complete_all(model, diaries) }
-  complete_by_group(model, diaries, groups)
+  if groups.is_empty() { return fill_all(model, diaries) }
+  fill_by_group(model, diaries, groups)
 }
 
 // A group's chances can be large, so they're only kept while its diaries are filled.
-fn complete_by_group(model: Model, diaries: [Diary], groups: [Group]) -> List<Completion> {
+fn fill_by_group(model: Model, diaries: [Diary], groups: [Group]) -> List<FilledDay> {
   claim result.size == diaries.size
-  claim every at, completion in result {
-    has_reviews_of(model.rules, diaries[at].slots, completion)
+  claim every at, filled_day in result {
+    has_reviews_of(model.rules, diaries[at].slots, filled_day)
   }
 
-  by_group = parallel.map(groups, group => group.complete_members(model, diaries))
-  var completions = List<Completion?>.filled(diaries.size, none)
+  by_group = parallel.map(groups, group => group.fill_members(model, diaries))
+  var filled_days = List<FilledDay?>.filled(diaries.size, none)
   for number, of_group in take by_group {
-    invariant are_in_place(model.rules, diaries, completions)
+    invariant are_in_place(model.rules, diaries, filled_days)
 
-    for member, completion in take of_group {
-      invariant are_in_place(model.rules, diaries, completions)
+    for member, filled_day in take of_group {
+      invariant are_in_place(model.rules, diaries, filled_days)
 
-      completions[groups[number].positions[member]] = completion
+      filled_days[groups[number].positions[member]] = filled_day
     }
   }
 
-  var in_order = List<Completion>()
-  for completion in take completions {
-    in_order.push(completion else panic("every diary has a group"))
+  var in_order = List<FilledDay>()
+  for filled_day in take filled_days {
+    in_order.push(filled_day else panic("every diary has a group"))
   }
 
   in_order
 }
 
-spec fn are_in_place(rules: Rules, diaries: [Diary], completions: [Completion?]) -> Bool {
-  completions.size == diaries.size and every at, found in completions {
-    if found is some(completion) { has_reviews_of(rules, diaries[at].slots, completion) }
+spec fn are_in_place(rules: Rules, diaries: [Diary], filled_days: [FilledDay?]) -> Bool {
+  filled_days.size == diaries.size and every at, found in filled_days {
+    if found is some(filled_day) { has_reviews_of(rules, diaries[at].slots, filled_day) }
   }
 }
 
-fn Group.complete_members(self, model: Model, diaries: [Diary]) -> List<Completion> {
+fn Group.fill_members(self, model: Model, diaries: [Diary]) -> List<FilledDay> {
   members = @positions.map(position => diaries[position])
   if 0 < @count_complete(diaries) < members.size {
-    complete_all(model.for_group(members), members)
+    fill_all(model.for_group(members), members)
   } else {
-    complete_all(model, members)  // There's nothing to learn from, or nothing to fill.
+    fill_all(model, members)  // There's nothing to learn from, or nothing to fill.
   }
 }
 
-fn complete_all(model: Model, diaries: [Diary]) -> List<Completion> {
+fn fill_all(model: Model, diaries: [Diary]) -> List<FilledDay> {
   claim result.size == diaries.size
-  claim every at, completion in result {
-    has_reviews_of(model.rules, diaries[at].slots, completion)
+  claim every at, filled_day in result {
+    has_reviews_of(model.rules, diaries[at].slots, filled_day)
   }
 
-  parallel.map(diaries, diary => complete(model, diary.slots))
+  parallel.map(diaries, diary => fill_day(model, diary.slots))
 }
 
 pub fn Group.means(
   self,
   diaries: [Diary],
-  completions: [Completion],
+  filled_days: [FilledDay],
   activities: Size,
 ) -> GroupMeans {
   weights = as_whole_numbers(@positions.map(position => diaries[position].weight))
   members = List.filled_by(weights.size, member => Member {
     weight: weights[member],
-    minutes: completions[@positions[member]].minutes,
+    minutes: filled_days[@positions[member]].minutes,
   })
 
   GroupMeans { name: @name, diaries: members.size, means: weighted_means(members, activities) }

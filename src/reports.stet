@@ -1,6 +1,6 @@
 // The four CSV files that a run writes.
 import csv
-import ./completion { Completion }
+import ./filled_day { FilledDay }
 import ./day { PlaceId, Slot }
 import ./diaries { Diary }
 import ./groups { GroupMeans }
@@ -13,19 +13,19 @@ pub table Report | file_name: Str  | header: Str {
   means          | "means.csv"     | "group,diaries,activity,mean_minutes,filled_minutes\n"
 }
 
-// All that the reports say. The diaries are as they were recorded, and each has a completion.
-pub data Results { diaries: [Diary], completions: List<Completion>, groups: List<GroupMeans> }
+// All that the reports say. The diaries are as they were recorded, and each has a filled day.
+pub data Results { diaries: [Diary], filled_days: List<FilledDay>, groups: List<GroupMeans> }
 
 // Passes the report to `add` a diary or a group at a time, so that it's never all in memory.
 pub fn Report.write<E>(self, rules: Rules, results: Results, add: fn(Str) fails E) {
   add(@header)
   var out = csv.Writer.for_programs(',', line_ending: :lf)
-  (diaries, completions) = (results.diaries, results.completions)
+  (diaries, filled_days) = (results.diaries, results.filled_days)
   for at in 0..if self is :means { results.groups.size } else { diaries.size } {
     match self {
-      :minutes => write_minutes(edit out, rules, diaries[at], completions[at])
-      :likeliest => write_likeliest(edit out, rules, diaries[at], completions[at])
-      :review => write_reviews(edit out, rules, diaries[at], completions[at])
+      :minutes => write_minutes(edit out, rules, diaries[at], filled_days[at])
+      :likeliest => write_likeliest(edit out, rules, diaries[at], filled_days[at])
+      :review => write_reviews(edit out, rules, diaries[at], filled_days[at])
       :means => write_means(edit out, rules, results.groups[at])
     }
 
@@ -34,8 +34,8 @@ pub fn Report.write<E>(self, rules: Rules, results: Results, add: fn(Str) fails 
 }
 
 // Zeros have rows too, so that a mean over an activity's rows is a mean over all diaries.
-fn write_minutes(edit out: csv.Writer, rules: Rules, diary: Diary, completion: Completion) {
-  minutes = completion.minutes
+fn write_minutes(edit out: csv.Writer, rules: Rules, diary: Diary, filled_day: FilledDay) {
+  minutes = filled_day.minutes
   for id, activity in rules.activities {
     out.write_row([diary.id, activity.name, "{minutes.recorded[id]}", minutes.expected[id].text()])
   }
@@ -53,8 +53,8 @@ table source(recorded: Slot, likeliest: Slot) -> Str {
   _                 | _         => "review"
 }
 
-fn write_likeliest(edit out: csv.Writer, rules: Rules, diary: Diary, completion: Completion) {
-  pairs = List.filled_by(diary.slots.size, time => (diary.slots[time], completion.likeliest[time]))
+fn write_likeliest(edit out: csv.Writer, rules: Rules, diary: Diary, filled_day: FilledDay) {
+  pairs = List.filled_by(diary.slots.size, time => (diary.slots[time], filled_day.likeliest[time]))
   var start = 0
   for run in pairs.chunks_by(pair => pair) {
     (recorded, slot) = run[0]
@@ -70,8 +70,8 @@ fn write_likeliest(edit out: csv.Writer, rules: Rules, diary: Diary, completion:
   }
 }
 
-fn write_reviews(edit out: csv.Writer, rules: Rules, diary: Diary, completion: Completion) {
-  for review in completion.reviews {
+fn write_reviews(edit out: csv.Writer, rules: Rules, diary: Diary, filled_day: FilledDay) {
+  for review in filled_day.reviews {
     out.write_row([
       diary.id,
       rules.clock.show(review.gap.start),

@@ -4,7 +4,7 @@ import ./certainty { with_given_places }
 import ./day { PeriodMinutes, is_complete }
 import ./diaries { Diary }
 import ./gaps { count_gaps }
-import ./groups { Group, complete_survey, find_groups, whole_survey }
+import ./groups { Group, fill_survey, find_groups, whole_survey }
 import ./model { Model }
 import ./reports { Results }
 import ./rules { Rules }
@@ -51,19 +51,19 @@ pub fn Survey.rule_breakers(self) -> List<Str> {
 // Learns the habits, fills every diary, and works out the means.
 pub fn Survey.results(self, period: PeriodMinutes?) -> Results {
   model = Model.learn(@rules, @diaries, period)
-  completions = complete_survey(model, @diaries, @groups)
+  filled_days = fill_survey(model, @diaries, @groups)
   means = parallel.map([whole_survey(@diaries)] + @groups, group => {
-    group.means(@diaries, completions, @rules.activities.size)
+    group.means(@diaries, filled_days, @rules.activities.size)
   })
 
-  Results { diaries: @recorded, completions, groups: means }
+  Results { diaries: @recorded, filled_days, groups: means }
 }
 
 // Returns the lines that a run prints.
 pub fn Survey.summary(self, results: Results) -> List<Text> {
   complete = @diaries.count(diary => is_complete(diary.slots))
   gaps = @diaries.sum(diary => count_gaps(diary.slots))
-  reviews = results.completions.sum(completion => completion.reviews.size)
+  reviews = results.filled_days.sum(filled_day => filled_day.reviews.size)
   var lines: List<Text> = [
     "Diaries: {@diaries.size}, of which {complete} complete",
     "Gaps: {gaps}, of which {reviews} for review",

@@ -35,7 +35,7 @@ pub proof fn only_certain_places_without_usual_ones(rules: Rules, recorded: Day,
   claim has_certain_places(rules, recorded, given)
 }
 
-// `complete` takes the given day for the recorded one. What it ensures of that day also holds of
+// `fill_day` takes the given day for the recorded one. What it ensures of that day also holds of
 // what the person really recorded.
 pub proof fn given_places_do_no_harm(rules: Rules, recorded: Day, given: Day, filled: Day) {
   require has_given_places(rules, recorded, given)

@@ -5,49 +5,49 @@ import ./oracle { is_cut_out, outcome_of, weight_of }
 import ./samples { bus, day_of, example_diaries, example_rules, is_near, slots_of, walk }
 import ./worlds { World, example_world, random_world }
 
-fn complete_beside_example(day: Day) -> Completion {
-  complete(Model.learn(example_rules(), example_diaries() + [Diary { id: "new", slots: day }]), day)
+fn fill_beside_example(day: Day) -> FilledDay {
+  fill_day(Model.learn(example_rules(), example_diaries() + [Diary { id: "new", slots: day }]), day)
 }
 
 test "a complete day is left alone, even if it breaks the rules" {
   day = day_of(each("sbbbw", "sw", "szp"))
-  completion = complete_beside_example(day)
-  expect completion.likeliest == day and completion.reviews == []
+  filled_day = fill_beside_example(day)
+  expect filled_day.likeliest == day and filled_day.reviews == []
 }
 
 test "a gap that nothing explains doesn't stop the others from being filled" {
-  completion = complete_beside_example(day_of("s.s..w.w"))
-  expect completion.likeliest == day_of("sss..www")
-  expect completion.reviews.map(review => review.gap) == [Span { start: 33, end: 35 }]
-  expect completion.minutes.unexplained == 20
+  filled_day = fill_beside_example(day_of("s.s..w.w"))
+  expect filled_day.likeliest == day_of("sss..www")
+  expect filled_day.reviews.map(review => review.gap) == [Span { start: 33, end: 35 }]
+  expect filled_day.minutes.unexplained == 20
 }
 
 test "gaps that share a journey are reviewed together" {
   day = day_of("s.bHw")
-  completion = complete_beside_example(day)
-  expect completion.likeliest == day
-  expect completion.reviews.map(review => review.gap.start) == [31, 33]
+  filled_day = fill_beside_example(day)
+  expect filled_day.likeliest == day
+  expect filled_day.reviews.map(review => review.gap.start) == [31, 33]
 }
 
 test "a gap with just room for its journey is all travel" {
-  minutes = complete_beside_example(day_of("s...w")).minutes
+  minutes = fill_beside_example(day_of("s...w")).minutes
   expect minutes.expected[walk] + minutes.expected[bus] == 30
 }
 
 test "a day with nothing recorded is filled" {
-  completion = complete_beside_example(day_of("."))
-  expect is_complete(completion.likeliest) and completion.reviews == []
+  filled_day = fill_beside_example(day_of("."))
+  expect is_complete(filled_day.likeliest) and filled_day.reviews == []
 }
 
 // The parts of the day on each side of an unexplained journey are listed separately.
 fn expect_same_as_listing_every_filling(world: World, model: Model, day: Day) {
-  completion = complete(model, day)
+  filled_day = fill_day(model, day)
   cut_out = List.filled_by(144, time => is_cut_out(world, day, time))
   var minutes = List.filled(7, 0.0), unexplained = 0, reviewed = List<Int>(), start = 0
   for part in cut_out.chunks_by(is_out => is_out) {
     end = start + part.size
     if part[0] {
-      expect completion.likeliest[start..end] == day[start..end]
+      expect filled_day.likeliest[start..end] == day[start..end]
       for time in start..end {
         if day[time] is not :known(_) { reviewed.push(time) }
         if day[time].activity() is some(activity) {
@@ -59,7 +59,7 @@ fn expect_same_as_listing_every_filling(world: World, model: Model, day: Day) {
     } else {
       outcome = outcome_of(world, model.habits, day[start..end], start)
       for activity, mean in outcome.minutes { minutes[activity] += mean }
-      likeliest = completion.likeliest[start..end].map(slot => {
+      likeliest = filled_day.likeliest[start..end].map(slot => {
         :known(doing) = slot else panic("a gap that has a valid filling wasn't filled")
         doing
       })
@@ -70,12 +70,12 @@ fn expect_same_as_listing_every_filling(world: World, model: Model, day: Day) {
     start = end
   }
 
-  expect completion.reviews.flat_map(review => {
+  expect filled_day.reviews.flat_map(review => {
     List.filled_by(review.gap.end - review.gap.start, offset => Int(review.gap.start + offset))
   }) == reviewed
 
-  expect completion.minutes.unexplained == unexplained
-  for activity, expected in completion.minutes.expected {
+  expect filled_day.minutes.unexplained == unexplained
+  for activity, expected in filled_day.minutes.expected {
     expect (F64(expected.units) / 100.0 - minutes[activity]).abs() < 0.01
   }
 }
@@ -97,8 +97,8 @@ test "a day with both reviewed and filled gaps matches a list of every filling" 
   )
   day = day_of(letters, start: each(0, 17, 121))
   model = example_world.model(each<PeriodMinutes?>(none, 120))
-  completion = complete(model, day)
-  expect not completion.reviews.is_empty() and completion.likeliest != day
+  filled_day = fill_day(model, day)
+  expect not filled_day.reviews.is_empty() and filled_day.likeliest != day
   expect_same_as_listing_every_filling(example_world, model, day)
 }
 
@@ -137,8 +137,8 @@ fn with_few_gaps(written: Str) -> Text {
 type Pick = Int where 0 <= it < 16
 type Run { pick: Pick, extra_slots: Pick }
 
-// `complete` checks its own answer, so this also shows that the check isn't too strict.
-test "any day is completed" (runs: List<Run>) {
+// `fill_day` checks its own answer, so this also shows that the check isn't too strict.
+test "any day is filled, apart from its gaps for review" (runs: List<Run>) {
   var letters = "."
   for run in runs {
     for _ in 0..=run.extra_slots % 4 * (run.extra_slots / 4) {
@@ -146,7 +146,7 @@ test "any day is completed" (runs: List<Run>) {
     }
   }
 
-  completion = complete_beside_example(day_of(letters, start: 0))
-  expect completion.likeliest.count(slot => slot is not :known(_)) * 10
-    == completion.reviews.sum(review => review.gap.minutes())
+  filled_day = fill_beside_example(day_of(letters, start: 0))
+  expect filled_day.likeliest.count(slot => slot is not :known(_)) * 10
+    == filled_day.reviews.sum(review => review.gap.minutes())
 }

@@ -1,4 +1,4 @@
-// Completes one diary: sends the gaps that nothing explains for review, and fills the others.
+// Fills one diary's gaps, apart from those that have no valid filling, which go for review.
 import ./day { Day, Span, is_complete, slots_per_day, whole_day }
 import ./gaps {
   Review, are_all_unfillable, find_stretches, is_anchor, is_anchored, obstacle, reviews_in,
@@ -9,9 +9,9 @@ import ./rules { Rules }
 import ./soundness
 import ./weighing { weigh }
 
-pub data Completion { likeliest: Day, reviews: List<Review>, minutes: DayMinutes }
+pub data FilledDay { likeliest: Day, reviews: List<Review>, minutes: DayMinutes }
 
-pub fn complete(model: Model, recorded: Day) -> Completion {
+pub fn fill_day(model: Model, recorded: Day) -> FilledDay {
   claim soundness.keeps_what_was_recorded(recorded, result.likeliest)
   claim soundness.fills_allowed_places(model.rules, recorded, result.likeliest)
   claim soundness.fills_required_travel(model.rules, recorded, result.likeliest)
@@ -36,12 +36,12 @@ pub fn complete(model: Model, recorded: Day) -> Completion {
     panic("the likeliest filling breaks a rule")
   }
 
-  Completion { minutes: add_up(recorded, likeliest, expected_slots), likeliest, reviews }
+  FilledDay { minutes: add_up(recorded, likeliest, expected_slots), likeliest, reviews }
 }
 
 // The reviews follow from the rules and the day alone, so nothing that's learned can change them.
-pub spec fn has_reviews_of(rules: Rules, recorded: Day, completion: Completion) -> Bool {
-  completion.reviews == set_aside_unexplained(rules, recorded).0
+pub spec fn has_reviews_of(rules: Rules, recorded: Day, filled_day: FilledDay) -> Bool {
+  filled_day.reviews == set_aside_unexplained(rules, recorded).0
 }
 
 // Returns the gaps that have no valid filling, and the sections of the day around their stretches.
