@@ -1,7 +1,7 @@
 // Fills one diary's gaps, apart from those that have no valid filling, which go for review.
 import ./day { Day, Span, is_complete, slots_per_day, whole_day }
 import ./gaps {
-  Review, are_all_unfillable, find_stretches, is_anchor, is_anchored, obstacle, reviews_in,
+  Review, all_need_review, find_stretches, is_anchor, is_anchored, obstacle, reviews_in,
 }
 import ./minutes { DayMinutes, add_up, keeps_recorded_minutes, totals_a_day }
 import ./model { Model }
@@ -16,12 +16,12 @@ pub fn fill_day(model: Model, recorded: Day) -> FilledDay {
   claim soundness.fills_allowed_places(model.rules, recorded, result.likeliest)
   claim soundness.fills_required_travel(model.rules, recorded, result.likeliest)
   claim soundness.reviews_what_is_blank(recorded, result.likeliest, result.reviews)
-  claim are_all_unfillable(model.rules, recorded, result.reviews)
+  claim all_need_review(model.rules, recorded, result.reviews)
   claim has_reviews_of(model.rules, recorded, result)
   claim totals_a_day(result.minutes) and keeps_recorded_minutes(recorded, result.minutes)
-  claim result.minutes.unexplained == 10 * result.likeliest.count(slot => slot.activity() is none)
+  claim result.minutes.for_review == 10 * result.likeliest.count(slot => slot.activity() is none)
 
-  (reviews, sections) = set_aside_unexplained(model.rules, recorded)
+  (reviews, sections) = divide_at_reviews(model.rules, recorded)
   var likeliest = copy recorded, expected_slots = List.filled(model.rules.activities.size, 0.0)
   for section in sections {
     slots = recorded[section.start..section.end]
@@ -41,27 +41,27 @@ pub fn fill_day(model: Model, recorded: Day) -> FilledDay {
 
 // The reviews follow from the rules and the day alone, so nothing that's learned can change them.
 pub spec fn has_reviews_of(rules: Rules, recorded: Day, filled_day: FilledDay) -> Bool {
-  filled_day.reviews == set_aside_unexplained(rules, recorded).0
+  filled_day.reviews == divide_at_reviews(rules, recorded).0
 }
 
 // Returns the gaps that have no valid filling, and the sections of the day around their stretches.
 // A section's gaps are weighed together, since one episode may reach into several of them.
-fn set_aside_unexplained(rules: Rules, recorded: Day) -> (List<Review>, List<Span>) {
-  claim are_all_unfillable(rules, recorded, result.0)
+fn divide_at_reviews(rules: Rules, recorded: Day) -> (List<Review>, List<Span>) {
+  claim all_need_review(rules, recorded, result.0)
 
   // No section stops partway through a journey, where a filling could leave out the rest of it.
   claim every section in result.1 { is_anchored(recorded, section) }
 
-  var reviews = List<Review>(), is_set_aside = [false; slots_per_day]
+  var reviews = List<Review>(), is_for_review = [false; slots_per_day]
   for stretch in find_stretches(recorded) {
-    invariant is_cut_at_anchors(recorded, is_set_aside)
+    invariant is_divided_at_anchors(recorded, is_for_review)
 
     reason = obstacle(rules, recorded[stretch.start..stretch.end]) else continue
     reviews.append(reviews_in(recorded, stretch, reason))
-    spec before = is_set_aside
+    spec before = is_for_review
     for time in stretch.start..stretch.end {
       invariant every other in 0..slots_per_day {
-        is_set_aside[other]
+        is_for_review[other]
           == if stretch.start <= other < time {
             not is_anchor(recorded[other])
           } else {
@@ -69,17 +69,17 @@ fn set_aside_unexplained(rules: Rules, recorded: Day) -> (List<Review>, List<Spa
           }
       }
 
-      is_set_aside[time] = not is_anchor(recorded[time])
+      is_for_review[time] = not is_anchor(recorded[time])
     }
   }
 
-  (reviews, whole_day.runs(time => not is_set_aside[time]))
+  (reviews, whole_day.runs(time => not is_for_review[time]))
 }
 
-// Wherever a slot that's set aside meets one that isn't, the one that isn't is an anchor.
-spec fn is_cut_at_anchors(recorded: Day, is_set_aside: [Bool; slots_per_day]) -> Bool {
+// Wherever a slot that's for review meets one that isn't, the one that isn't is an anchor.
+spec fn is_divided_at_anchors(recorded: Day, is_for_review: [Bool; slots_per_day]) -> Bool {
   every time in 1..slots_per_day {
-    match (is_set_aside[time - 1], is_set_aside[time]) {
+    match (is_for_review[time - 1], is_for_review[time]) {
       (true, false) => is_anchor(recorded[time])
       (false, true) => is_anchor(recorded[time - 1])
       else => true

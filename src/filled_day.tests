@@ -1,7 +1,7 @@
 import random
 import ./day { PeriodMinutes }
 import ./diaries { Diary }
-import ./oracle { is_cut_out, outcome_of, weight_of }
+import ./oracle { is_for_review, outcome_of, weight_of }
 import ./samples { bus, day_of, example_diaries, example_rules, is_near, slots_of, walk }
 import ./worlds { World, example_world, random_world }
 
@@ -15,11 +15,11 @@ test "a complete day is left alone, even if it breaks the rules" {
   expect filled_day.likeliest == day and filled_day.reviews == []
 }
 
-test "a gap that nothing explains doesn't stop the others from being filled" {
+test "a gap for review doesn't stop the others from being filled" {
   filled_day = fill_beside_example(day_of("s.s..w.w"))
   expect filled_day.likeliest == day_of("sss..www")
   expect filled_day.reviews.map(review => review.gap) == [Span { start: 33, end: 35 }]
-  expect filled_day.minutes.unexplained == 20
+  expect filled_day.minutes.for_review == 20
 }
 
 test "gaps that share a journey are reviewed together" {
@@ -39,12 +39,12 @@ test "a day with nothing recorded is filled" {
   expect is_complete(filled_day.likeliest) and filled_day.reviews == []
 }
 
-// The parts of the day on each side of an unexplained journey are listed separately.
+// The parts of the day on each side of a stretch for review are listed separately.
 fn expect_same_as_listing_every_filling(world: World, model: Model, day: Day) {
   filled_day = fill_day(model, day)
-  cut_out = List.filled_by(144, time => is_cut_out(world, day, time))
-  var minutes = List.filled(7, 0.0), unexplained = 0, reviewed = List<Int>(), start = 0
-  for part in cut_out.chunks_by(is_out => is_out) {
+  for_review = List.filled_by(144, time => is_for_review(world, day, time))
+  var minutes = List.filled(7, 0.0), minutes_for_review = 0, reviewed = List<Int>(), start = 0
+  for part in for_review.chunks_by(is_reviewed => is_reviewed) {
     end = start + part.size
     if part[0] {
       expect filled_day.likeliest[start..end] == day[start..end]
@@ -53,7 +53,7 @@ fn expect_same_as_listing_every_filling(world: World, model: Model, day: Day) {
         if day[time].activity() is some(activity) {
           minutes[activity] += 10.0
         } else {
-          unexplained += 10
+          minutes_for_review += 10
         }
       }
     } else {
@@ -74,7 +74,7 @@ fn expect_same_as_listing_every_filling(world: World, model: Model, day: Day) {
     List.filled_by(review.gap.end - review.gap.start, offset => Int(review.gap.start + offset))
   }) == reviewed
 
-  expect filled_day.minutes.unexplained == unexplained
+  expect filled_day.minutes.for_review == minutes_for_review
   for activity, expected in filled_day.minutes.expected {
     expect (F64(expected.units) / 100.0 - minutes[activity]).abs() < 0.01
   }
@@ -90,7 +90,7 @@ test "a day with both reviewed and filled gaps matches a list of every filling" 
   letters = each(
     "w.sssssssssssssssss...e",  // This sleep is as long as a day's first, but isn't one.
     "s..e.w",                   // Nobody knows when the meal before the review stopped.
-    "s..eb.w",                  // Recorded travel is set aside with its unexplained journey.
+    "s..eb.w",                  // Recorded travel isn't weighed if its stretch is for review.
     "w.bs..e",
     "s.e.w.sHe",
     "s.eEbHw.p",

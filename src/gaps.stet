@@ -118,11 +118,11 @@ fn gaps_in(recorded: Day, span: Span) -> List<Span> {
 
 pub fn count_gaps(recorded: Day) -> Int { gaps_in(recorded, whole_day).size }
 
-// A gap that nothing can explain, with the places recorded at each end of its stretch.
+// A gap that has no valid filling, with the places recorded at each end of its stretch.
 pub data Review { gap: Span, from: PlaceId?, to: PlaceId?, reason: Reason }
 
 // Each gap lies between two anchors, or ends of the day, that no valid filling connects.
-pub spec fn are_all_unfillable(rules: Rules, recorded: Day, reviews: [Review]) -> Bool {
+pub spec fn all_need_review(rules: Rules, recorded: Day, reviews: [Review]) -> Bool {
   every review in reviews {
     any stretch: Span {
       is_between_anchors(recorded, stretch)

@@ -21,7 +21,7 @@ test "a gap needs room for its journey" {
   expect obstacle(rules, slots_of("sE...w")) is none
 }
 
-test "a place that has no activity can't be explained" {
+test "a place where nothing can happen is an obstacle" {
   rules = Rules.parse(rules_json.replace(`["shop"]`, `["office"]`))
   expect obstacle(rules, [:only_place(3)]) == :no_activity
 }

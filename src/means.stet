@@ -9,7 +9,7 @@ pub data Mean { minutes: Minutes, filled: Minutes }
 
 // A row is an activity, or after those, the minutes that were left blank. These are in hundredths.
 spec fn expected_in(minutes: DayMinutes, row: Int) -> Int {
-  if minutes.expected.get(row) is some(own) { own.units } else { 100 * minutes.unexplained }
+  if minutes.expected.get(row) is some(own) { own.units } else { 100 * minutes.for_review }
 }
 
 spec fn filled_in(minutes: DayMinutes, row: Int) -> Int {
@@ -83,7 +83,7 @@ fn expected_hundredths(minutes: DayMinutes) -> List<Int> {
   claim result.size == minutes.expected.size + 1 and result.sum() == 100 * 24 * 60
   claim every row, amount in result { amount == expected_in(minutes, row) }
 
-  minutes.expected.map(each => each.units) + [100 * minutes.unexplained]
+  minutes.expected.map(each => each.units) + [100 * minutes.for_review]
 }
 
 fn filled_hundredths(minutes: DayMinutes) -> List<Int> {

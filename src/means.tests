@@ -69,7 +69,7 @@ test "any means total a day, and are near the true ones" (first: Drawn, others: 
   for row, mean in means {
     var expected = 0, filled = 0
     for at, day in days {
-      own = if row == 3 { 100 * day.unexplained } else { day.expected[row].units }
+      own = if row == 3 { 100 * day.for_review } else { day.expected[row].units }
       expected += drawn[at].weight * own
       if row < 3 { filled += drawn[at].weight * (own - 100 * day.recorded[row]) }
     }

@@ -7,7 +7,7 @@ pub type Minutes = Decimal(2)
 pub type DayMinutes {
   pub readonly recorded: List<Int>,
   pub readonly expected: List<Minutes>,
-  pub readonly unexplained: Int,
+  pub readonly for_review: Int,
 }
   claim totals_a_day(self) and @recorded.size == @expected.size
 
@@ -18,7 +18,7 @@ const units_per_slot = 1e12
 const tolerance = 1e-6
 
 pub spec fn totals_a_day(minutes: DayMinutes) -> Bool {
-  minutes.expected.sum(each => each.units) + 100 * minutes.unexplained == 100 * 24 * 60
+  minutes.expected.sum(each => each.units) + 100 * minutes.for_review == 100 * 24 * 60
 }
 
 // Each activity has ten minutes for each slot in which it was recorded, and filling only adds.
@@ -39,14 +39,14 @@ pub fn add_up(recorded: Day, filled: Day, expected_slots: [F64]) -> DayMinutes {
     slot.activity() is none or filled[time].activity() is not none
   }
 
-  claim result.unexplained == 10 * filled.count(slot => slot.activity() is none)
+  claim result.for_review == 10 * filled.count(slot => slot.activity() is none)
   claim keeps_recorded_minutes(recorded, result)
   claim result.expected.size == expected_slots.size
 
-  var own = List.filled(expected_slots.size, 0), filled_slots = 0, unexplained = 0
+  var own = List.filled(expected_slots.size, 0), filled_slots = 0, for_review = 0
   for time, slot in recorded {
-    invariant own.sum() + unexplained + 10 * filled_slots == 10 * time
-    invariant unexplained == 10 * filled[..time].count(each => each.activity() is none)
+    invariant own.sum() + for_review + 10 * filled_slots == 10 * time
+    invariant for_review == 10 * filled[..time].count(each => each.activity() is none)
     invariant every activity, minutes in own {
       minutes == 10 * recorded[..time].count(each => each.activity() == activity)
     }
@@ -54,7 +54,7 @@ pub fn add_up(recorded: Day, filled: Day, expected_slots: [F64]) -> DayMinutes {
     if slot.activity() is some(activity) {
       own[activity] += slot_minutes
     } else if filled[time].activity() is none {
-      unexplained += slot_minutes
+      for_review += slot_minutes
     } else {
       filled_slots += 1
     }
@@ -69,7 +69,7 @@ pub fn add_up(recorded: Day, filled: Day, expected_slots: [F64]) -> DayMinutes {
     expected.push(Minutes.units(100 * own[activity]) + share)
   }
 
-  DayMinutes { recorded: own, expected, unexplained }
+  DayMinutes { recorded: own, expected, for_review }
 }
 
 // Rounds each share up or down to a hundredth of a minute, so that together they fill the slots.

@@ -91,7 +91,7 @@ pub fn outcome_of(world: World, habits: Habits, recorded: [Slot], start: Int) ->
 
 // Whether this slot lies between two wholly recorded places, or ends of the day, that no valid
 // filling connects.
-pub fn is_cut_out(world: World, day: [Slot], time: Int) -> Bool {
+pub fn is_for_review(world: World, day: [Slot], time: Int) -> Bool {
   if day[time] is :known(:at(_, _)) { return false }
   var first = time, last = time
   while first > 0 and day[first] is not :known(:at(_, _)) { first -= 1 }

@@ -40,8 +40,8 @@ fn write_minutes(edit out: csv.Writer, rules: Rules, diary: Diary, filled_day: F
     out.write_row([diary.id, activity.name, "{minutes.recorded[id]}", minutes.expected[id].text()])
   }
 
-  if minutes.unexplained > 0 {
-    out.write_row([diary.id, "", "0", "{minutes.unexplained}.00"])
+  if minutes.for_review > 0 {
+    out.write_row([diary.id, "", "0", "{minutes.for_review}.00"])
   }
 }
 

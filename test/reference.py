@@ -218,7 +218,7 @@ def stretches_of(day):
     return [range(first, last + 1) for first, last in zip(ends, ends[1:])]
 
 
-def unexplained_times(rules, habits, day):
+def times_for_review(rules, habits, day):
     """The times between two wholly recorded places, or ends of the day, that nothing connects."""
     return {
         time for times in stretches_of(day) if weigh(rules, habits, day, times) is None
@@ -264,14 +264,14 @@ def run_program(rng, rules, days, groups, weights, options):
 
 
 def check_day(rules, habits, day, minutes, likeliest, reviewed):
-    unexplained = unexplained_times(rules, habits, day)
-    assert reviewed == sorted(time for time in unexplained if not is_known(rules, day[time]))
+    for_review = times_for_review(rules, habits, day)
+    assert reviewed == sorted(time for time in for_review if not is_known(rules, day[time]))
     expected = Counter()
-    for time in unexplained:
+    for time in for_review:
         assert likeliest[time] == day[time]
         expected[day[time][0]] += 10
-    for is_unexplained, times in itertools.groupby(range(144), lambda time: time in unexplained):
-        if not is_unexplained:
+    for is_for_review, times in itertools.groupby(range(144), lambda time: time in for_review):
+        if not is_for_review:
             times = list(times)
             heaviest, means = weigh(rules, habits, day, times)
             assert all(is_known(rules, likeliest[time]) for time in times)

@@ -45,17 +45,17 @@ pub proof fn usual_move_has_its_travel(
 }
 
 // The gaps in such a stretch are the ones that go for review.
-spec fn is_unfillable(rules: Rules, day: Day, stretch: Span) -> Bool {
+spec fn needs_review(rules: Rules, day: Day, stretch: Span) -> Bool {
   is_between_anchors(day, stretch)
     and has_gap_in(day, stretch.start, stretch.end)
     and has_no_valid_filling(rules, day[stretch.start..stretch.end])
 }
 
-// Usual places neither make a stretch unfillable, nor mend or change one that is.
+// Usual places neither make a stretch need review, nor mend or change one that does.
 pub proof fn reviews_stay_the_same(rules: Rules, day: Day, given: Day, span: Span) {
   require has_usual_places(rules, day, given)
-  claim is_unfillable(rules, given, span) == is_unfillable(rules, day, span)
-  claim if is_unfillable(rules, day, span) {
+  claim needs_review(rules, given, span) == needs_review(rules, day, span)
+  claim if needs_review(rules, day, span) {
     given[span.start..span.end] == day[span.start..span.end]
   }
 
@@ -65,7 +65,7 @@ pub proof fn reviews_stay_the_same(rules: Rules, day: Day, given: Day, span: Spa
         and is_between_anchors(day, stretch)
         and stretch.start <= time < stretch.end
         and is_usual_filling(rules, day[stretch.start..stretch.end], filled) {
-      not is_unfillable(rules, day, span) and not is_unfillable(rules, given, span)
+      not needs_review(rules, day, span) and not needs_review(rules, given, span)
     }
   } by {
     if is_between_anchors(given, span) {
