@@ -1,9 +1,9 @@
 // A survey that's ready to be filled, and the steps from there to its results.
 import parallel
-import ./certainty { with_given_places }
 import ./day { PeriodMinutes, is_complete }
 import ./diaries { Diary }
 import ./gaps { count_gaps }
+import ./given_places { with_given_places }
 import ./groups { Group, fill_survey, find_groups, whole_survey }
 import ./model { Model }
 import ./reports { Results }

@@ -1,4 +1,4 @@
-part of certainty
+part of given_places
 
 // All the minutes and reviews come from the days that `with_given_places` returns. So leaving out
 // certain places changes none of them, unless one of those slots is at an end of a short move.
@@ -14,7 +14,7 @@ pub proof fn leaving_out_changes_nothing(
   require every time, slot in partial {
     slot == full[time]
       or (slot is :only_activity(activity)
-        and sure_place(rules, slot) is some(place)
+        and recorded_or_certain_place(rules, slot) is some(place)
         and full[time] == :known(:at(activity, place))
         and not ends_short_move(rules, full, time))
   }

@@ -1,32 +1,8 @@
-// Takes a slot's place as given where the rules leave no doubt about it, or name a usual one.
-import ./day { Day, PlaceId, Slot, Span, slots_per_day }
-import ./gaps { is_between_anchors }
+// Gives a slot its certain place, which is the only one that the rules allow its activity.
+import ./day { Day, PlaceId, Slot }
 import ./rules { Rules }
-import ./soundness { fills_allowed_places, fills_required_travel, keeps_what_was_recorded }
-import ./travel
-import ./usual_places { has_usual_places, with_usual_places }
 
-part proofs/certainty
-
-// Returns the day as if its certain places had been recorded, and then its usual ones. A usual
-// place is only a guess, so it never costs a neighbor its certain one.
-pub fn with_given_places(rules: Rules, recorded: Day) -> Day {
-  claim has_given_places(rules, recorded, result)
-
-  // A place that a person wrote is never replaced, and nor is anything else that they wrote.
-  claim keeps_what_was_recorded(recorded, result)
-
-  with_usual_places(rules, with_certain_places(rules, recorded))
-}
-
-spec fn has_given_places(rules: Rules, recorded: Day, given: Day) -> Bool {
-  any certain: Day {
-    has_certain_places(rules, recorded, certain) and has_usual_places(rules, certain, given)
-  }
-}
-
-// The place that a slot has, recorded or certain.
-spec fn sure_place(rules: Rules, slot: Slot) -> PlaceId? {
+pub spec fn recorded_or_certain_place(rules: Rules, slot: Slot) -> PlaceId? {
   match slot {
     :known(:at(_, place)) | :only_place(place) => place
     :only_activity(activity) => {
@@ -38,25 +14,25 @@ spec fn sure_place(rules: Rules, slot: Slot) -> PlaceId? {
 }
 
 // These two slots have places, and all that's between them is travel, but less than they require.
-spec fn is_short_move(rules: Rules, day: Day, earlier: Int, later: Int) -> Bool {
+pub spec fn is_short_move(rules: Rules, day: Day, earlier: Int, later: Int) -> Bool {
   0 <= earlier < later < day.size
     and (every between in earlier + 1..later { day[between] is :known(:travel(_)) })
-    and sure_place(rules, day[earlier]) is some(from)
-    and sure_place(rules, day[later]) is some(to)
+    and recorded_or_certain_place(rules, day[earlier]) is some(from)
+    and recorded_or_certain_place(rules, day[later]) is some(to)
     and later - earlier - 1 < rules.journeys.required(from, to)
 }
 
-spec fn ends_short_move(rules: Rules, day: Day, time: Int) -> Bool {
+pub spec fn ends_short_move(rules: Rules, day: Day, time: Int) -> Bool {
   any other in 0..day.size {
     is_short_move(rules, day, other, time) or is_short_move(rules, day, time, other)
   }
 }
 
 // Each certain place is given unless it's at one end of a short move, and nothing else changes.
-spec fn has_certain_places(rules: Rules, recorded: Day, given: Day) -> Bool {
+pub spec fn has_certain_places(rules: Rules, recorded: Day, given: Day) -> Bool {
   every time, slot in recorded {
     if slot is :only_activity(activity)
-        and sure_place(rules, slot) is some(place)
+        and recorded_or_certain_place(rules, slot) is some(place)
         and not ends_short_move(rules, recorded, time) {
       given[time] == :known(:at(activity, place))
     } else {
@@ -66,7 +42,7 @@ spec fn has_certain_places(rules: Rules, recorded: Day, given: Day) -> Bool {
 }
 
 // A slot whose place would make an impossible move is left as it is, so it stays a gap.
-fn with_certain_places(rules: Rules, recorded: Day) -> Day {
+pub fn with_certain_places(rules: Rules, recorded: Day) -> Day {
   claim has_certain_places(rules, recorded, result)
 
   var given = copy recorded
