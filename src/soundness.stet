@@ -58,7 +58,7 @@ pub fn is_sound(rules: Rules, recorded: Day, filled: Day, reviews: [Review]) -> 
   claim if result { reviews_what_is_blank(recorded, filled, reviews) }
 
   for time, slot in filled {
-    if slot != recorded[time] and not is_valid_filling(rules, recorded[time], slot) { return false }
+    if slot != recorded[time] and not can_fill_slot(rules, recorded[time], slot) { return false }
     is_reviewed = reviews.any(review => review.gap.start <= time < review.gap.end)
     if is_reviewed == (slot is :known(_)) { return false }
   }
@@ -66,7 +66,8 @@ pub fn is_sound(rules: Rules, recorded: Day, filled: Day, reviews: [Review]) -> 
   has_required_travel(rules, recorded, filled)
 }
 
-fn is_valid_filling(rules: Rules, recorded: Slot, filled: Slot) -> Bool {
+// This judges one slot alone. Travel is checked a stretch at a time.
+fn can_fill_slot(rules: Rules, recorded: Slot, filled: Slot) -> Bool {
   filled is :known(doing) and doing.agrees_with(recorded) and rules.allows(doing)
 }
 

@@ -30,11 +30,11 @@ spec fn allows_usual_place(rules: Rules, day: Day, stretch: Span, time: Int) -> 
 // A slot is given its usual place if its stretch can have them all, and nothing else changes.
 pub spec fn has_usual_places(rules: Rules, day: Day, given: Day) -> Bool {
   every time, slot in day {
-    is_allowed = any stretch: Span {
+    gets_usual_place = any stretch: Span {
       is_between_anchors(day, stretch) and allows_usual_place(rules, day, stretch, time)
     }
 
-    given[time] == if is_allowed { in_usual_place(rules, slot) } else { slot }
+    given[time] == if gets_usual_place { in_usual_place(rules, slot) } else { slot }
   }
 }
 
@@ -52,8 +52,8 @@ pub fn with_usual_places(rules: Rules, day: Day) -> Day {
   stretches = find_stretches(day)
   for at, stretch in stretches {
     invariant every time, slot in day {
-      is_allowed = any done in stretches[..at] { allows_usual_place(rules, day, done, time) }
-      given[time] == if is_allowed { usual[time] } else { slot }
+      gets_usual_place = any done in stretches[..at] { allows_usual_place(rules, day, done, time) }
+      given[time] == if gets_usual_place { usual[time] } else { slot }
     }
 
     (slots, tried) = (day[stretch.start..stretch.end], usual[stretch.start..stretch.end])
