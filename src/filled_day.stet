@@ -1,12 +1,11 @@
 // Fills one diary's gaps, apart from those that have no valid filling, which go for review.
 import ./day { Day, Span, is_complete, slots_per_day, whole_day }
-import ./gaps {
-  Review, all_need_review, find_stretches, is_anchor, is_anchored, obstacle, reviews_in,
-}
+import ./gaps { Review, all_need_review, obstacle, reviews_in }
 import ./minutes { DayMinutes, add_up, keeps_recorded_minutes, totals_a_day }
 import ./model { Model }
 import ./rules { Rules }
 import ./soundness
+import ./stretches { find_stretches, has_activity_and_place, is_anchor, is_anchored }
 import ./weighing { weigh }
 
 pub data FilledDay { likeliest: Day, reviews: List<Review>, minutes: DayMinutes }
@@ -69,7 +68,7 @@ fn divide_at_reviews(rules: Rules, recorded: Day) -> (List<Review>, List<Span>) 
           }
       }
 
-      is_for_review[time] = not is_anchor(recorded[time])
+      is_for_review[time] = not has_activity_and_place(recorded[time])
     }
   }
 

@@ -1,62 +1,11 @@
 // Finds a day's gaps, and decides from the rules alone which of them can be filled.
-import ./day { Day, Doing, PlaceId, Slot, Span, slots_per_day, whole_day }
+import ./day { Day, Doing, PlaceId, Slot, Span, whole_day }
 import ./rules { Rules }
+import ./stretches { is_between_anchors }
 import ./travel { Journeys, Owed, is_too_soon }
 import ./validity { fits, has_no_valid_filling, is_possible, is_stretch }
 
 part proofs/gaps
-
-// An anchor is a slot with both its activity and its place recorded. What's valid after one doesn't
-// depend on anything before it.
-pub fn is_anchor(slot: Slot) -> Bool { slot is :known(:at(_, _)) }
-
-// Each end of the span is an anchor, or an end of the day.
-pub spec fn is_anchored(recorded: [Slot], span: Span) -> Bool {
-  span.end <= recorded.size
-    and (span.start == 0 or recorded[span.start] is :known(:at(_, _)))
-    and (span.end == recorded.size or recorded[span.end - 1] is :known(:at(_, _)))
-}
-
-pub spec fn is_between_anchors(recorded: [Slot], span: Span) -> Bool {
-  is_anchored(recorded, span)
-    and every time in span.start + 1..span.end - 1 { recorded[time] is not :known(:at(_, _)) }
-}
-
-pub spec fn has_gap_in(recorded: [Slot], start: Int, end: Int) -> Bool {
-  any time in start..end {
-    0 <= time < recorded.size and recorded[time] is not :known(_)
-  }
-}
-
-// A stretch runs from one anchor to the next, or to an end of the day, and has a gap in it. It
-// includes its anchors. Its gaps have only recorded travel between them, so they share one journey.
-pub fn find_stretches(recorded: Day) -> List<Span> {
-  claim every stretch in result { is_between_anchors(recorded, stretch) }
-  claim every stretch in result { has_gap_in(recorded, stretch.start, stretch.end) }
-  claim every time, slot in recorded {
-    slot is :known(_) or any stretch in result { stretch.start <= time < stretch.end }
-  }
-
-  var stretches = List<Span>(), start = 0, has_gap = false
-  for time, slot in recorded {
-    invariant has_gap == has_gap_in(recorded, start, time)
-    invariant every stretch in stretches { has_gap_in(recorded, stretch.start, stretch.end) }
-    invariant every done in 0..start {
-      recorded[done] is :known(_)
-        or any stretch in stretches { stretch.start <= done < stretch.end }
-    }
-
-    if slot is not :known(_) { has_gap = true }
-    if is_anchor(slot) {
-      if has_gap { stretches.push(Span { start, end: time + 1 }) }
-      start = time
-      has_gap = false
-    }
-  }
-
-  if has_gap { stretches.push(Span { start, end: slots_per_day }) }
-  stretches
-}
 
 pub table Reason | text: Str {
   no_activity    | "no activity can happen where the diary requires"

@@ -3,15 +3,6 @@ import ./oracle { valid_fillings }
 import ./samples { day_of, example_rules, home, office, rules_json, slots_of }
 import ./worlds { example_world, random_world }
 
-fn span(start: Int, end: Int) -> Span { Span { start, end } }
-
-test "a stretch reaches through recorded travel to the nearest anchors" {
-  expect find_stretches(day_of("sbbbw")) == []
-  expect find_stretches(day_of("s.b.bw.w")) == [span(30, 36), span(35, 38)]
-  expect find_stretches(day_of(".bsH")) == [span(0, 33), span(32, 144)]
-  expect find_stretches(day_of(".")) == [span(0, 144)]
-}
-
 test "a gap needs room for its journey" {
   rules = example_rules()
   expect obstacle(rules, slots_of("s...w")) is none
@@ -27,9 +18,9 @@ test "a place where nothing can happen is an obstacle" {
 }
 
 test "each gap in a stretch is listed" {
-  expect reviews_in(day_of("s.bHw"), span(30, 35), :no_travel) == [
-    Review { gap: span(31, 32), from: home, to: office, reason: :no_travel },
-    Review { gap: span(33, 34), from: home, to: office, reason: :no_travel },
+  expect reviews_in(day_of("s.bHw"), Span { start: 30, end: 35 }, :no_travel) == [
+    Review { gap: Span { start: 31, end: 32 }, from: home, to: office, reason: :no_travel },
+    Review { gap: Span { start: 33, end: 34 }, from: home, to: office, reason: :no_travel },
   ]
 }
 

@@ -2,10 +2,10 @@
 // takes two steps: one to where it begins, and one to where it ends. A filling's weight is the
 // product of its steps' weights. Every step leads to a point with a higher number.
 import ./day { Slot, Time }
-import ./gaps { is_anchor }
 import ./habits { Kind }
 import ./model { Model, OwedId, nothing_owed }
 import ./rules { Rules }
+import ./stretches { has_activity_and_place, is_anchor }
 import ./travel { Owed, is_too_soon }
 import ./validity { fits, is_filled_move, is_valid }
 import ./weight { Weight }
@@ -60,8 +60,9 @@ pub fn Lattice.new(model: Model, slots: [Slot], start: Time) -> Lattice {
       add_points(edit points, model, time, kind)
     }
 
-    layers.push(Layer { kinds, first_points, is_recorded_arrival: is_anchor(slot) and not has_gap })
-    has_gap = slot is not :known(_) or (has_gap and not is_anchor(slot))
+    at_anchor = has_activity_and_place(slot)
+    layers.push(Layer { kinds, first_points, is_recorded_arrival: at_anchor and not has_gap })
+    has_gap = slot is not :known(_) or (has_gap and not at_anchor)
   }
 
   proof layers_stay(model, slots, points, points + [:finish], layers)

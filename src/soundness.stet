@@ -1,8 +1,9 @@
 // The rules that every filled day has to meet, and a check that it does. The check is proved, so
 // the weighing that proposes a filling needn't be.
 import ./day { Day, Slot, Span }
-import ./gaps { Review, find_stretches, is_between_anchors }
+import ./gaps { Review }
 import ./rules { Rules }
+import ./stretches { find_stretches, is_between_anchors }
 
 // Every activity and place that was recorded is still there.
 pub spec fn keeps_what_was_recorded(recorded: Day, filled: Day) -> Bool {

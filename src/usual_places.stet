@@ -1,7 +1,8 @@
 // Gives slots their activities' usual places, where the person can have been there.
 import ./day { Day, Slot, Span }
-import ./gaps { find_stretches, has_gap_in, is_between_anchors, obstacle }
+import ./gaps { obstacle }
 import ./rules { Rules }
+import ./stretches { find_stretches, has_gap_in, is_between_anchors }
 import ./travel
 import ./validity { has_no_valid_filling, is_possible, is_stretch, is_valid }
 

@@ -3,6 +3,7 @@
 // the review's would.
 import ./day { Doing, Slot }
 import ./rules { Rules }
+import ./stretches { is_anchor }
 
 part proofs/validity
 
@@ -30,7 +31,7 @@ pub spec fn fits(rules: Rules, recorded: Slot, doing: Doing) -> Bool {
 // A move between these two slots is the filling's doing, since it has a gap and passes no anchor.
 pub spec fn is_filled_move(recorded: [Slot], earlier: Int, time: Int) -> Bool {
   0 <= earlier < time < recorded.size
-    and (every between in earlier + 1..time { recorded[between] is not :known(:at(_, _)) })
+    and (every between in earlier + 1..time { not is_anchor(recorded[between]) })
     and any at in earlier..time + 1 { recorded[at] is not :known(_) }
 }
 

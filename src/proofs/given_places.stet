@@ -114,11 +114,11 @@ spec fn anchor_before(day: Day, time: Int) -> Int {
   decreases time
   claim if 0 <= time < day.size {
     0 <= result <= time
-      and (result == 0 or day[result] is :known(:at(_, _)))
-      and every between in result + 1..time + 1 { day[between] is not :known(:at(_, _)) }
+      and (result == 0 or is_anchor(day[result]))
+      and every between in result + 1..time + 1 { not is_anchor(day[between]) }
   }
 
-  if time <= 0 or day.get(time) is some(:known(:at(_, _))) { return time }
+  if time <= 0 or (day.get(time) is some(slot) and is_anchor(slot)) { return time }
   anchor_before(day, time - 1)
 }
 
@@ -127,10 +127,10 @@ spec fn anchor_after(day: Day, time: Int) -> Int {
   decreases day.size - time
   claim if 0 <= time < day.size {
     time <= result < day.size
-      and (result == day.size - 1 or day[result] is :known(:at(_, _)))
-      and every between in time..result { day[between] is not :known(:at(_, _)) }
+      and (result == day.size - 1 or is_anchor(day[result]))
+      and every between in time..result { not is_anchor(day[between]) }
   }
 
-  if time >= day.size - 1 or day.get(time) is some(:known(:at(_, _))) { return time }
+  if time >= day.size - 1 or (day.get(time) is some(slot) and is_anchor(slot)) { return time }
   anchor_after(day, time + 1)
 }

@@ -10,13 +10,12 @@ spec fn can_fill(model: Model, recorded: [Slot], time: Int, kind: Int) -> Bool {
 // Every gap before this time has an anchor after it.
 spec fn has_no_open_gap(recorded: [Slot], time: Int) -> Bool {
   0 <= time <= recorded.size and every gap in 0..time {
-    recorded[gap] is :known(_)
-      or any later in gap + 1..time { recorded[later] is :known(:at(_, _)) }
+    recorded[gap] is :known(_) or any later in gap + 1..time { is_anchor(recorded[later]) }
   }
 }
 
 spec fn is_recorded_arrival(recorded: [Slot], time: Int) -> Bool {
-  recorded.get(time) is some(:known(:at(_, _))) and has_no_open_gap(recorded, time)
+  recorded.get(time) is some(slot) and is_anchor(slot) and has_no_open_gap(recorded, time)
 }
 
 // Each point's `owed` is one of the model's ids.

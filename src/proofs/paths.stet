@@ -90,7 +90,7 @@ proof fn shortfall_is_owed(
   to: Int,
 ) {
   require 0 <= earlier < time <= recorded.size and is_sound_until(rules, recorded, filled, time)
-  require every between in earlier + 1..time { recorded[between] is not :known(:at(_, _)) }
+  require every between in earlier + 1..time { not is_anchor(recorded[between]) }
   claim rules.journeys.shortfall(filled, earlier, time, to)
     <= rules.journeys.owed_at(filled, time, to)
   decreases time
