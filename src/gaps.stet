@@ -1,9 +1,9 @@
 // Finds a day's gaps, and decides from the rules alone which of them can be filled.
 import ./day { Day, Doing, PlaceId, Slot, Span, whole_day }
 import ./rules { Rules }
-import ./stretches { is_between_anchors }
+import ./stretches { is_stretch, shares_one_journey }
 import ./travel { Journeys, Owed, is_too_soon }
-import ./validity { fits, has_no_valid_filling, is_possible, is_stretch }
+import ./validity { fits, has_no_valid_filling, is_possible }
 
 part proofs/gaps
 
@@ -16,7 +16,9 @@ pub table Reason | text: Str {
 // been given places to try, and then the moves between those need their travel too.
 pub fn obstacle(rules: Rules, stretch: [Slot]) -> Reason? {
   claim (result is none) == any filled: List<Slot> { is_possible(rules, stretch, filled) }
-  claim if result is not none and is_stretch(stretch) { has_no_valid_filling(rules, stretch) }
+  claim if result is not none and shares_one_journey(stretch) {
+    has_no_valid_filling(rules, stretch)
+  }
 
   var reachable = Set.of([rules.journeys.nothing_owed()])
   for time, slot in stretch {
@@ -70,13 +72,15 @@ pub fn count_gaps(recorded: Day) -> Int { gaps_in(recorded, whole_day).size }
 // A gap that has no valid filling, with the places recorded at each end of its stretch.
 pub data Review { gap: Span, from: PlaceId?, to: PlaceId?, reason: Reason }
 
-// Each gap lies between two anchors, or ends of the day, that no valid filling connects.
+// The gaps in such a stretch are the ones that go for review.
+pub spec fn needs_review(rules: Rules, recorded: Day, span: Span) -> Bool {
+  is_stretch(recorded, span) and has_no_valid_filling(rules, recorded[span.start..span.end])
+}
+
 pub spec fn all_need_review(rules: Rules, recorded: Day, reviews: [Review]) -> Bool {
   every review in reviews {
     any stretch: Span {
-      is_between_anchors(recorded, stretch)
-        and stretch.contains(review.gap)
-        and has_no_valid_filling(rules, recorded[stretch.start..stretch.end])
+      needs_review(rules, recorded, stretch) and stretch.contains(review.gap)
     }
   }
 }

@@ -3,7 +3,7 @@
 import ./day { Day, Slot, Span }
 import ./gaps { Review }
 import ./rules { Rules }
-import ./stretches { find_stretches, is_between_anchors }
+import ./stretches { find_stretches, is_stretch }
 
 // Every activity and place that was recorded is still there.
 pub spec fn keeps_what_was_recorded(recorded: Day, filled: Day) -> Bool {
@@ -35,7 +35,7 @@ pub spec fn fills_allowed_places(rules: Rules, recorded: Day, filled: Day) -> Bo
 pub spec fn fills_required_travel(rules: Rules, recorded: Day, filled: Day) -> Bool {
   every span: Span {
     was_filled = any time in span.start..span.end { filled[time] != recorded[time] }
-    if was_filled and is_between_anchors(recorded, span) {
+    if was_filled and is_stretch(recorded, span) {
       rules.journeys.has_required_travel(filled[span.start..span.end])
     }
   }

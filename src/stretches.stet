@@ -19,43 +19,45 @@ pub spec fn is_anchored(recorded: [Slot], span: Span) -> Bool {
     and (span.end == recorded.size or is_anchor(recorded[span.end - 1]))
 }
 
-pub spec fn is_between_anchors(recorded: [Slot], span: Span) -> Bool {
-  is_anchored(recorded, span)
-    and every time in span.start + 1..span.end - 1 { not is_anchor(recorded[time]) }
+spec fn has_gap(slots: [Slot]) -> Bool {
+  any slot in slots { slot is not :known(_) }
 }
 
-pub spec fn has_gap_in(recorded: [Slot], start: Int, end: Int) -> Bool {
-  any time in start..end {
-    0 <= time < recorded.size and recorded[time] is not :known(_)
-  }
+// These slots have a gap, and no anchor except perhaps at their ends. So if there are several gaps,
+// there's only recorded travel between them.
+pub spec fn shares_one_journey(slots: [Slot]) -> Bool {
+  has_gap(slots) and every time in 1..slots.size - 1 { not is_anchor(slots[time]) }
 }
 
 // A stretch runs from one anchor to the next, or to an end of the day, and has a gap in it. It
-// includes its anchors. Its gaps have only recorded travel between them, so they share one journey.
+// includes its anchors.
+pub spec fn is_stretch(recorded: [Slot], span: Span) -> Bool {
+  is_anchored(recorded, span) and shares_one_journey(recorded[span.start..span.end])
+}
+
 pub fn find_stretches(recorded: Day) -> List<Span> {
-  claim every stretch in result { is_between_anchors(recorded, stretch) }
-  claim every stretch in result { has_gap_in(recorded, stretch.start, stretch.end) }
+  claim every stretch in result { is_stretch(recorded, stretch) }
   claim every time, slot in recorded {
     slot is :known(_) or any stretch in result { stretch.start <= time < stretch.end }
   }
 
-  var stretches = List<Span>(), start = 0, has_gap = false
+  var stretches = List<Span>(), start = 0, found_gap = false
   for time, slot in recorded {
-    invariant has_gap == has_gap_in(recorded, start, time)
-    invariant every stretch in stretches { has_gap_in(recorded, stretch.start, stretch.end) }
+    invariant start <= time and found_gap == has_gap(recorded[start..time])
+    invariant every stretch in stretches { is_stretch(recorded, stretch) }
     invariant every done in 0..start {
       recorded[done] is :known(_)
         or any stretch in stretches { stretch.start <= done < stretch.end }
     }
 
-    if slot is not :known(_) { has_gap = true }
+    if slot is not :known(_) { found_gap = true }
     if has_activity_and_place(slot) {
-      if has_gap { stretches.push(Span { start, end: time + 1 }) }
+      if found_gap { stretches.push(Span { start, end: time + 1 }) }
       start = time
-      has_gap = false
+      found_gap = false
     }
   }
 
-  if has_gap { stretches.push(Span { start, end: slots_per_day }) }
+  if found_gap { stretches.push(Span { start, end: slots_per_day }) }
   stretches
 }

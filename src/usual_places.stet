@@ -1,10 +1,10 @@
 // Gives slots their activities' usual places, where the person can have been there.
 import ./day { Day, Slot, Span }
-import ./gaps { obstacle }
+import ./gaps { needs_review, obstacle }
 import ./rules { Rules }
-import ./stretches { find_stretches, has_gap_in, is_between_anchors }
+import ./stretches { find_stretches, is_stretch, shares_one_journey }
 import ./travel
-import ./validity { has_no_valid_filling, is_possible, is_stretch, is_valid }
+import ./validity { has_no_valid_filling, is_possible, is_valid }
 
 part proofs/usual_places
 
@@ -32,7 +32,7 @@ spec fn allows_usual_place(rules: Rules, day: Day, stretch: Span, time: Int) -> 
 pub spec fn has_usual_places(rules: Rules, day: Day, given: Day) -> Bool {
   every time, slot in day {
     gets_usual_place = any stretch: Span {
-      is_between_anchors(day, stretch) and allows_usual_place(rules, day, stretch, time)
+      is_stretch(day, stretch) and allows_usual_place(rules, day, stretch, time)
     }
 
     given[time] == if gets_usual_place { in_usual_place(rules, slot) } else { slot }

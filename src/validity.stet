@@ -3,7 +3,7 @@
 // the review's would.
 import ./day { Doing, Slot }
 import ./rules { Rules }
-import ./stretches { is_anchor }
+import ./stretches { is_anchor, shares_one_journey }
 
 part proofs/validity
 

@@ -2,7 +2,7 @@ part of usual_places
 
 // Writing the usual places in leaves just the fillings that have them.
 proof fn usual_fillings_are_the_possible_ones(rules: Rules, stretch: [Slot], tried: [Slot]) {
-  require is_stretch(stretch) and tried.size == stretch.size
+  require shares_one_journey(stretch) and tried.size == stretch.size
   require every time, slot in stretch { tried[time] == in_usual_place(rules, slot) }
   claim every filled: List<Slot> {
     is_usual_filling(rules, stretch, filled) == is_possible(rules, tried, filled)
@@ -26,7 +26,7 @@ pub proof fn usual_move_has_its_travel(
 
   time = if given[earlier] != day[earlier] { earlier } else { later }
   prove every stretch: Span, filled: List<Slot> {
-    if is_between_anchors(day, stretch)
+    if is_stretch(day, stretch)
         and stretch.start <= time < stretch.end
         and is_usual_filling(rules, day[stretch.start..stretch.end], filled)
         and given[earlier] is :known(:at(_, from))
@@ -44,13 +44,6 @@ pub proof fn usual_move_has_its_travel(
   }
 }
 
-// The gaps in such a stretch are the ones that go for review.
-spec fn needs_review(rules: Rules, day: Day, stretch: Span) -> Bool {
-  is_between_anchors(day, stretch)
-    and has_gap_in(day, stretch.start, stretch.end)
-    and has_no_valid_filling(rules, day[stretch.start..stretch.end])
-}
-
 // Usual places neither make a stretch need review, nor mend or change one that does.
 pub proof fn reviews_stay_the_same(rules: Rules, day: Day, given: Day, span: Span) {
   require has_usual_places(rules, day, given)
@@ -62,15 +55,13 @@ pub proof fn reviews_stay_the_same(rules: Rules, day: Day, given: Day, span: Spa
   if given[span.start..span.end] == day[span.start..span.end] { return }
   prove every time in span.start..span.end, stretch: Span, filled: List<Slot> {
     if given[time] != day[time]
-        and is_between_anchors(day, stretch)
+        and is_stretch(day, stretch)
         and stretch.start <= time < stretch.end
         and is_usual_filling(rules, day[stretch.start..stretch.end], filled) {
       not needs_review(rules, day, span) and not needs_review(rules, given, span)
     }
   } by {
-    if is_between_anchors(given, span) {
-      part_can_be_filled(rules, day, given, stretch, filled, span)
-    }
+    if is_stretch(given, span) { part_can_be_filled(rules, day, given, stretch, filled, span) }
   }
 }
 
@@ -83,8 +74,8 @@ proof fn part_can_be_filled(
   filled: List<Slot>,
   span: Span,
 ) {
-  require has_usual_places(rules, day, given) and is_between_anchors(day, stretch)
-  require is_stretch(day[stretch.start..stretch.end]) and stretch.contains(span)
+  require has_usual_places(rules, day, given) and is_stretch(day, stretch)
+  require stretch.contains(span)
   require is_usual_filling(rules, day[stretch.start..stretch.end], filled)
   claim not has_no_valid_filling(rules, given[span.start..span.end])
 
