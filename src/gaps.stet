@@ -3,7 +3,7 @@ import ./day { Day, Doing, PlaceId, Slot, Span, whole_day }
 import ./rules { Rules }
 import ./stretches { is_stretch, shares_one_journey }
 import ./travel { Journeys, Owed, is_too_soon }
-import ./validity { fits, has_no_valid_filling, is_possible }
+import ./validity { fits, fits_every_slot, has_no_valid_filling }
 
 part proofs/gaps
 
@@ -12,10 +12,16 @@ pub table Reason | text: Str {
   no_travel      | "the required travel doesn't fit"
 }
 
+// This is what `obstacle` looks for. Unlike a valid filling, it needs travel even for a move that's
+// wholly recorded. A stretch has no such move, so there the two are the same.
+pub spec fn fits_with_all_travel(rules: Rules, slots: [Slot], filled: [Slot]) -> Bool {
+  fits_every_slot(rules, slots, filled) and rules.journeys.has_required_travel(filled)
+}
+
 // Returns why a stretch has no valid filling, or none if it has one. Some of its slots may have
 // been given places to try, and then the moves between those need their travel too.
 pub fn obstacle(rules: Rules, stretch: [Slot]) -> Reason? {
-  claim (result is none) == any filled: List<Slot> { is_possible(rules, stretch, filled) }
+  claim (result is none) == any filled: List<Slot> { fits_with_all_travel(rules, stretch, filled) }
   claim if result is not none and shares_one_journey(stretch) {
     has_no_valid_filling(rules, stretch)
   }

@@ -1,10 +1,10 @@
 // Gives slots their activities' usual places, where the person can have been there.
 import ./day { Day, Slot, Span }
-import ./gaps { needs_review, obstacle }
+import ./gaps { fits_with_all_travel, needs_review, obstacle }
 import ./rules { Rules }
 import ./stretches { find_stretches, is_stretch, shares_one_journey }
 import ./travel
-import ./validity { has_no_valid_filling, is_possible, is_valid }
+import ./validity { has_no_valid_filling, is_valid }
 
 part proofs/usual_places
 
@@ -58,7 +58,7 @@ pub fn with_usual_places(rules: Rules, day: Day) -> Day {
     }
 
     (slots, tried) = (day[stretch.start..stretch.end], usual[stretch.start..stretch.end])
-    proof usual_fillings_are_the_possible_ones(rules, slots, tried)
+    proof usual_fillings_fit_what_is_tried(rules, slots, tried)
     if tried == slots or obstacle(rules, tried) is not none { continue }
     for time in stretch.start..stretch.end { given[time] = usual[time] }
   }

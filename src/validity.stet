@@ -1,6 +1,6 @@
-// What it means for a filling to be valid. The review and the weighing are both proved against this
-// one definition. If it asked too much the weighing's proof would fail, and if it asked too little
-// the review's would.
+// What it means for a filling to be valid. The review and the weighing are both proved against one
+// definition, `is_valid`. If it asked too much the weighing's proof would fail, and if it asked too
+// little the review's would.
 import ./day { Doing, Slot }
 import ./rules { Rules }
 import ./stretches { is_anchor, shares_one_journey }
@@ -35,25 +35,20 @@ pub spec fn is_filled_move(recorded: [Slot], earlier: Int, time: Int) -> Bool {
     and any at in earlier..time + 1 { recorded[at] is not :known(_) }
 }
 
-pub spec fn is_valid(rules: Rules, recorded: [Slot], filled: [Slot]) -> Bool {
+pub spec fn fits_every_slot(rules: Rules, recorded: [Slot], filled: [Slot]) -> Bool {
   filled.size == recorded.size
-    and (every time, slot in filled {
-      slot is :known(doing) and fits(rules, recorded[time], doing)
-    })
-    and every time in 0..filled.size, earlier in 0..time {
-      if filled[time] is :known(:at(_, to)) and is_filled_move(recorded, earlier, time) {
-        rules.journeys.shortfall(filled, earlier, time, to) <= 0
-      }
+    and every time, slot in filled { slot is :known(doing) and fits(rules, recorded[time], doing) }
+}
+
+// The filling fits every slot, and each move that's its doing has the required travel.
+pub spec fn is_valid(rules: Rules, recorded: [Slot], filled: [Slot]) -> Bool {
+  fits_every_slot(rules, recorded, filled) and every time in 0..filled.size, earlier in 0..time {
+    if filled[time] is :known(:at(_, to)) and is_filled_move(recorded, earlier, time) {
+      rules.journeys.shortfall(filled, earlier, time, to) <= 0
     }
+  }
 }
 
 pub spec fn has_no_valid_filling(rules: Rules, recorded: [Slot]) -> Bool {
   every filled: List<Slot> { not is_valid(rules, recorded, filled) }
-}
-
-// The filling fits these slots, and every move in it has its travel, even one that was recorded.
-pub spec fn is_possible(rules: Rules, slots: [Slot], filled: [Slot]) -> Bool {
-  filled.size == slots.size
-    and (every time, slot in filled { slot is :known(doing) and fits(rules, slots[time], doing) })
-    and rules.journeys.has_required_travel(filled)
 }

@@ -1,9 +1,9 @@
 part of gaps
 
-// Whatever a possible filling owes at this time is among what's reachable.
+// Whatever a filling with all its travel owes at this time is among what's reachable.
 spec fn misses_no_filling(rules: Rules, stretch: [Slot], time: Int, reachable: Set<Owed>) -> Bool {
   every filled: List<Slot> {
-    if is_possible(rules, stretch, filled) {
+    if fits_with_all_travel(rules, stretch, filled) {
       any owed in reachable { rules.journeys.is_owed(owed, filled, time) }
     }
   }
@@ -29,7 +29,7 @@ proof fn still_misses_none(
   claim misses_no_filling(rules, stretch, time + 1, next)
 
   prove every filled: List<Slot> {
-    if is_possible(rules, stretch, filled) {
+    if fits_with_all_travel(rules, stretch, filled) {
       any after in next { rules.journeys.is_owed(after, filled, time + 1) }
     }
   } by {
@@ -43,11 +43,11 @@ proof fn still_misses_none(
   }
 }
 
-// Whatever is reachable after these slots is what some possible filling of them owes.
+// Whatever is reachable after these slots is owed by some filling of them with all its travel.
 spec fn has_only_fillings(rules: Rules, slots: [Slot], reachable: Set<Owed>) -> Bool {
   every owed in reachable {
     any filled: List<Slot> {
-      is_possible(rules, slots, filled) and rules.journeys.leads_to(filled, owed)
+      fits_with_all_travel(rules, slots, filled) and rules.journeys.leads_to(filled, owed)
     }
   }
 }
@@ -66,11 +66,11 @@ proof fn still_has_only_fillings(
   claim has_only_fillings(rules, stretch[..time + 1], next)
 
   prove every owed in reachable, doing in choices, after in next, filled: List<Slot> {
-    if is_possible(rules, stretch[..time], filled)
+    if fits_with_all_travel(rules, stretch[..time], filled)
         and rules.journeys.leads_to(filled, owed)
         and not is_too_soon(owed, doing)
         and rules.journeys.follows(owed, doing, after) {
-      is_possible(rules, stretch[..time + 1], filled + [Slot.known(doing)])
+      fits_with_all_travel(rules, stretch[..time + 1], filled + [Slot.known(doing)])
         and rules.journeys.leads_to(filled + [Slot.known(doing)], after)
     }
   } by {

@@ -1,11 +1,11 @@
 part of usual_places
 
 // Writing the usual places in leaves just the fillings that have them.
-proof fn usual_fillings_are_the_possible_ones(rules: Rules, stretch: [Slot], tried: [Slot]) {
+proof fn usual_fillings_fit_what_is_tried(rules: Rules, stretch: [Slot], tried: [Slot]) {
   require shares_one_journey(stretch) and tried.size == stretch.size
   require every time, slot in stretch { tried[time] == in_usual_place(rules, slot) }
   claim every filled: List<Slot> {
-    is_usual_filling(rules, stretch, filled) == is_possible(rules, tried, filled)
+    is_usual_filling(rules, stretch, filled) == fits_with_all_travel(rules, tried, filled)
   }
 }
 
