@@ -18,7 +18,8 @@ pub fn fill_day(model: Model, recorded: Day) -> FilledDay {
   claim all_need_review(model.rules, recorded, result.reviews)
   claim has_reviews_of(model.rules, recorded, result)
   claim totals_a_day(result.minutes) and keeps_recorded_minutes(recorded, result.minutes)
-  claim result.minutes.for_review == 10 * result.likeliest.count(slot => slot.activity() is none)
+  claim result.minutes.for_review.units
+    == 1000 * result.likeliest.count(slot => slot.activity() is none)
 
   (reviews, sections) = divide_at_reviews(model.rules, recorded)
   var likeliest = copy recorded, expected_slots = List.filled(model.rules.activities.size, 0.0)

@@ -74,7 +74,7 @@ fn expect_same_as_listing_every_filling(world: World, model: Model, day: Day) {
     List.filled_by(review.gap.end - review.gap.start, offset => Int(review.gap.start + offset))
   }) == reviewed
 
-  expect filled_day.minutes.for_review == minutes_for_review
+  expect filled_day.minutes.for_review.units == 100 * minutes_for_review
   for activity, expected in filled_day.minutes.expected {
     expect (F64(expected.units) / 100.0 - minutes[activity]).abs() < 0.01
   }

@@ -3,7 +3,7 @@ import parallel
 import ./filled_day { FilledDay, fill_day, has_reviews_of }
 import ./day { is_complete }
 import ./diaries { Diary }
-import ./means { Mean, Member, weighted_means }
+import ./means { Means, Member, weighted_means }
 import ./model { Model }
 import ./rules { Rules }
 import ./survey_weight { as_whole_numbers }
@@ -11,7 +11,7 @@ import ./survey_weight { as_whole_numbers }
 // `positions` are those of its diaries in the survey.
 pub data Group { name: Text, positions: List<Size> }
 
-pub data GroupMeans { name: Text, diaries: Size, means: List<Mean> }
+pub data GroupMeans { name: Text, diaries: Size, means: Means }
 
 pub fn whole_survey(diaries: [Diary]) -> Group {
   Group { name: "", positions: List.filled_by(diaries.size, position => position) }

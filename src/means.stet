@@ -7,22 +7,28 @@ pub data Member { weight: Integer, minutes: read DayMinutes }
 
 pub data Mean { minutes: Minutes, filled: Minutes }
 
-// A row is an activity, or after those, the minutes that were left blank. These are in hundredths.
-spec fn expected_in(minutes: DayMinutes, row: Int) -> Int {
-  if minutes.expected.get(row) is some(own) { own.units } else { 100 * minutes.for_review }
+// As in a diary's own minutes, those that were left blank for review belong to no activity.
+pub data Means { by_activity: List<Mean>, for_review: Mean }
+
+// A true mean, in hundredths of a minute, is one of these three sums divided by the total weight.
+spec fn expected_sum(members: [Member], activity: Int) -> Int {
+  members.sum(member => member.weight.value() * expected_in(member.minutes, activity))
 }
 
-spec fn filled_in(minutes: DayMinutes, row: Int) -> Int {
-  if minutes.recorded.get(row) is some(own) { expected_in(minutes, row) - 100 * own } else { 0 }
+spec fn filled_sum(members: [Member], activity: Int) -> Int {
+  members.sum(member => member.weight.value() * filled_in(member.minutes, activity))
 }
 
-// A row's true mean is one of these sums, divided by the total weight.
-spec fn expected_sum(members: [Member], row: Int) -> Int {
-  members.sum(member => member.weight.value() * expected_in(member.minutes, row))
+spec fn review_sum(members: [Member]) -> Int {
+  members.sum(member => member.weight.value() * member.minutes.for_review.units)
 }
 
-spec fn filled_sum(members: [Member], row: Int) -> Int {
-  members.sum(member => member.weight.value() * filled_in(member.minutes, row))
+spec fn expected_in(minutes: DayMinutes, activity: Int) -> Int {
+  minutes.expected.get(activity)?.units else 0
+}
+
+spec fn filled_in(minutes: DayMinutes, activity: Int) -> Int {
+  expected_in(minutes, activity) - 100 * (minutes.recorded.get(activity) else 0)
 }
 
 spec fn total_weight(members: [Member]) -> Int { members.sum(member => member.weight.value()) }
@@ -38,61 +44,65 @@ spec fn is_nearest_up_to(limit: Int, share: Int, sum: Int, whole: Int) -> Bool {
   share <= limit and excess <= whole and (excess >= -whole or share == limit)
 }
 
-// Returns a mean for each activity, and then one for the minutes that were left blank for review.
-pub fn weighted_means(members: [Member], activities: Size) -> List<Mean> {
+pub fn weighted_means(members: [Member], activities: Size) -> Means {
   require every member in members { member.minutes.expected.size == activities }
   require members.all(member => member.weight.sign() >= 0)
   require members.any(member => member.weight.sign() > 0)
-  claim result.size == activities + 1
-  claim result.sum(mean => mean.minutes.units) == 100 * 24 * 60
-  claim every row, mean in result {
-    is_rounded(mean.minutes.units, expected_sum(members, row), total_weight(members))
+  claim result.by_activity.size == activities
+  claim result.by_activity.sum(mean => mean.minutes.units) + result.for_review.minutes.units
+    == 100 * 24 * 60
+  claim every activity, mean in result.by_activity {
+    is_rounded(mean.minutes.units, expected_sum(members, activity), total_weight(members))
   }
 
-  claim every row, mean in result {
+  claim every activity, mean in result.by_activity {
     is_nearest_up_to(
       mean.minutes.units,
       mean.filled.units,
-      filled_sum(members, row),
+      filled_sum(members, activity),
       total_weight(members),
     )
   }
 
-  var whole = Integer.from_int(0)
-  var expected = List.filled(activities + 1, whole), filled = List.filled(activities + 1, whole)
+  claim is_rounded(result.for_review.minutes.units, review_sum(members), total_weight(members))
+  claim result.for_review.filled.units == 0
+
+  zero = Integer.from_int(0)
+  var whole = copy zero, for_review = copy zero
+  var expected = List.filled(activities, zero), filled = List.filled(activities, zero)
   for done, member in members {
     invariant whole.value() == total_weight(members[..done])
-    invariant expected.size == activities + 1 and filled.size == activities + 1
-    invariant expected.sum(sum => sum.value()) == 100 * 24 * 60 * whole.value()
-    invariant every row, sum in expected { sum.value() == expected_sum(members[..done], row) }
-    invariant every row, sum in filled { sum.value() == filled_sum(members[..done], row) }
+    invariant expected.size == activities and filled.size == activities
+    invariant expected.sum(sum => sum.value()) + for_review.value() == 100 * 24 * 60 * whole.value()
+    invariant every id, sum in expected { sum.value() == expected_sum(members[..done], id) }
+    invariant every id, sum in filled { sum.value() == filled_sum(members[..done], id) }
+    invariant for_review.value() == review_sum(members[..done])
 
     whole = whole.add(member.weight)
-    add_weighted(edit expected, member.weight, expected_hundredths(member.minutes))
+    add_weighted(edit expected, member.weight, member.minutes.expected.map(each => each.units))
     add_weighted(edit filled, member.weight, filled_hundredths(member.minutes))
+    for_review = for_review.add(member.weight.mul_int(member.minutes.for_review.units))
   }
 
-  shares = divide_to_a_day(expected, whole)
-  List.filled_by(shares.size, row => Mean {
-    minutes: Minutes.units(shares[row]),
-    filled: Minutes.units(min(divide_to_nearest(filled[row], whole), shares[row])),
-  })
-}
-
-fn expected_hundredths(minutes: DayMinutes) -> List<Int> {
-  claim result.size == minutes.expected.size + 1 and result.sum() == 100 * 24 * 60
-  claim every row, amount in result { amount == expected_in(minutes, row) }
-
-  minutes.expected.map(each => each.units) + [100 * minutes.for_review]
+  // The minutes for review are part of the day, so they're rounded together with the activities'.
+  var shares = divide_to_a_day(expected + [for_review], whole)
+  review_share = shares.pop() else panic("each sum has a share")
+  Means {
+    by_activity: List.filled_by(activities, activity => Mean {
+      minutes: Minutes.units(shares[activity]),
+      filled: Minutes.units(min(divide_to_nearest(filled[activity], whole), shares[activity])),
+    }),
+    for_review: Mean { minutes: Minutes.units(review_share), filled: Minutes.units(0) },
+  }
 }
 
 fn filled_hundredths(minutes: DayMinutes) -> List<Int> {
-  claim result.size == minutes.expected.size + 1
-  claim every row, amount in result { amount == filled_in(minutes, row) }
+  claim result.size == minutes.expected.size
+  claim every activity, amount in result { amount == filled_in(minutes, activity) }
 
   List.filled_by(minutes.expected.size, activity => {
     minutes.expected[activity].units - 100 * minutes.recorded[activity]
-  }) + [0]
+  })
 }
 
 fn add_weighted(edit sums: List<Integer>, weight: Integer, amounts: [Int]) {

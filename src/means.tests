@@ -1,10 +1,16 @@
 import ./minutes { add_up }
 import ./samples { day_of }
 
+// Returns the means of three activities, and then that of the minutes for review.
+fn mean_rows(members: [Member]) -> List<Mean> {
+  means = weighted_means(members, 3)
+  means.by_activity + [means.for_review]
+}
+
 // Returns each row as its mean and its filled minutes.
 fn shown(days: [DayMinutes], weights: [Integer]) -> Text {
   members = List.filled_by(days.size, at => Member { weight: weights[at], minutes: days[at] })
-  weighted_means(members, 3).map(mean => "{mean.minutes.text()}/{mean.filled.text()}").join(" ")
+  mean_rows(members).map(mean => "{mean.minutes.text()}/{mean.filled.text()}").join(" ")
 }
 
 fn numbers(small: [Int]) -> List<Integer> { small.map(each => Integer.from_int(each)) }
@@ -63,13 +69,13 @@ test "any means total a day, and are near the true ones" (first: Drawn, others: 
     minutes: days[at],
   })
 
-  means = weighted_means(members, 3)
+  means = mean_rows(members)
   expect means.sum(mean => mean.minutes) == 1440
   whole = drawn.sum(each => Int(each.weight))
   for row, mean in means {
     var expected = 0, filled = 0
     for at, day in days {
-      own = if row == 3 { 100 * day.for_review } else { day.expected[row].units }
+      own = if row == 3 { day.for_review.units } else { day.expected[row].units }
       expected += drawn[at].weight * own
       if row < 3 { filled += drawn[at].weight * (own - 100 * day.recorded[row]) }
     }

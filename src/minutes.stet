@@ -4,10 +4,11 @@ import ./day { Day, slot_minutes }
 pub type Minutes = Decimal(2)
 
 // `recorded` and `expected` are by activity, and the expected minutes include the recorded ones.
+// The rest of the day was left blank for review.
 pub type DayMinutes {
   pub readonly recorded: List<Int>,
   pub readonly expected: List<Minutes>,
-  pub readonly for_review: Int,
+  pub readonly for_review: Minutes,
 }
   claim totals_a_day(self) and @recorded.size == @expected.size
 
@@ -18,7 +19,7 @@ const units_per_slot = 1e12
 const tolerance = 1e-6
 
 pub spec fn totals_a_day(minutes: DayMinutes) -> Bool {
-  minutes.expected.sum(each => each.units) + 100 * minutes.for_review == 100 * 24 * 60
+  minutes.expected.sum(each => each.units) + minutes.for_review.units == 100 * 24 * 60
 }
 
 // Each activity has ten minutes for each slot in which it was recorded, and filling only adds.
@@ -39,7 +40,7 @@ pub fn add_up(recorded: Day, filled: Day, expected_slots: [F64]) -> DayMinutes {
     slot.activity() is none or filled[time].activity() is not none
   }
 
-  claim result.for_review == 10 * filled.count(slot => slot.activity() is none)
+  claim result.for_review.units == 1000 * filled.count(slot => slot.activity() is none)
   claim keeps_recorded_minutes(recorded, result)
   claim result.expected.size == expected_slots.size
 
@@ -69,7 +70,7 @@ pub fn add_up(recorded: Day, filled: Day, expected_slots: [F64]) -> DayMinutes {
     expected.push(Minutes.units(100 * own[activity]) + share)
   }
 
-  DayMinutes { recorded: own, expected, for_review }
+  DayMinutes { recorded: own, expected, for_review: Minutes.units(100 * for_review) }
 }
 
 // Rounds each share up or down to a hundredth of a minute, so that together they fill the slots.

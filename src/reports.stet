@@ -4,6 +4,7 @@ import ./filled_day { FilledDay }
 import ./day { PlaceId, Slot }
 import ./diaries { Diary }
 import ./groups { GroupMeans }
+import ./means { Mean }
 import ./rules { Rules }
 
 pub table Report | file_name: Str  | header: Str {
@@ -41,7 +42,7 @@ fn write_minutes(edit out: csv.Writer, rules: Rules, diary: Diary, filled_day: F
   }
 
   if minutes.for_review > 0 {
-    out.write_row([diary.id, "", "0", "{minutes.for_review}.00"])
+    out.write_row([diary.id, "", "0", minutes.for_review.text()])
   }
 }
 
@@ -85,16 +86,15 @@ fn write_reviews(edit out: csv.Writer, rules: Rules, diary: Diary, filled_day: F
 }
 
 fn write_means(edit out: csv.Writer, rules: Rules, group: GroupMeans) {
-  for row, mean in group.means {
-    activity = if row < rules.activities.size { rules.activities[row].name } else { "" }
-    out.write_row([
-      group.name,
-      "{group.diaries}",
-      activity,
-      mean.minutes.text(),
-      mean.filled.text(),
-    ])
+  for id, mean in group.means.by_activity {
+    write_mean(edit out, group, rules.activities[id].name, mean)
   }
+
+  write_mean(edit out, group, "", group.means.for_review)
+}
+
+fn write_mean(edit out: csv.Writer, group: GroupMeans, activity: Str, mean: Mean) {
+  out.write_row([group.name, "{group.diaries}", activity, mean.minutes.text(), mean.filled.text()])
 }
 
 fn place_name(rules: Rules, place: PlaceId?) -> Text {
