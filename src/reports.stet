@@ -14,29 +14,39 @@ pub table Report | file_name: Str  | header: Str {
   means          | "means.csv"     | "group,diaries,activity,mean_minutes,filled_minutes\n"
 }
 
-// All that the reports say. The diaries are as they were recorded, and each has a filled day.
-pub data Results { diaries: [Diary], filled_days: List<FilledDay>, groups: List<GroupMeans> }
+// A diary as it was written, and what became of it.
+pub data DiaryResult { diary: read Diary, filled: FilledDay }
+
+// All that the reports say.
+pub data Results { diaries: List<DiaryResult>, groups: List<GroupMeans> }
 
 // Passes the report to `add` a diary or a group at a time, so that it's never all in memory.
 pub fn Report.write<E>(self, rules: Rules, results: Results, add: fn(Str) fails E) {
   add(@header)
-  var out = csv.Writer.for_programs(',', line_ending: :lf)
-  (diaries, filled_days) = (results.diaries, results.filled_days)
-  for at in 0..if self is :means { results.groups.size } else { diaries.size } {
-    match self {
-      :minutes => write_minutes(edit out, rules, diaries[at], filled_days[at])
-      :likeliest => write_likeliest(edit out, rules, diaries[at], filled_days[at])
-      :review => write_reviews(edit out, rules, diaries[at], filled_days[at])
-      :means => write_means(edit out, rules, results.groups[at])
-    }
+  match self {
+    :minutes => write_each(results.diaries, rules, write_minutes, add)
+    :likeliest => write_each(results.diaries, rules, write_likeliest, add)
+    :review => write_each(results.diaries, rules, write_reviews, add)
+    :means => write_each(results.groups, rules, write_means, add)
+  }
+}
 
+fn write_each<T, E>(
+  items: [T],
+  rules: Rules,
+  write_rows: fn(edit csv.Writer, Rules, T),
+  add: fn(Str) fails E,
+) {
+  var out = csv.Writer.for_programs(',', line_ending: :lf)
+  for item in items {
+    write_rows(edit out, rules, item)
     add(out.take_text())
   }
 }
 
 // Zeros have rows too, so that a mean over an activity's rows is a mean over all diaries.
-fn write_minutes(edit out: csv.Writer, rules: Rules, diary: Diary, filled_day: FilledDay) {
-  minutes = filled_day.minutes
+fn write_minutes(edit out: csv.Writer, rules: Rules, result: DiaryResult) {
+  (diary, minutes) = (result.diary, result.filled.minutes)
   for id, activity in rules.activities {
     out.write_row([diary.id, activity.name, "{minutes.recorded[id]}", minutes.expected[id].text()])
   }
@@ -54,8 +64,9 @@ table source(recorded: Slot, likeliest: Slot) -> Str {
   _                 | _         => "review"
 }
 
-fn write_likeliest(edit out: csv.Writer, rules: Rules, diary: Diary, filled_day: FilledDay) {
-  pairs = List.filled_by(diary.slots.size, time => (diary.slots[time], filled_day.likeliest[time]))
+fn write_likeliest(edit out: csv.Writer, rules: Rules, result: DiaryResult) {
+  (diary, likeliest) = (result.diary, result.filled.likeliest)
+  pairs = List.filled_by(diary.slots.size, time => (diary.slots[time], likeliest[time]))
   var start = 0
   for run in pairs.chunks_by(pair => pair) {
     (recorded, slot) = run[0]
@@ -71,10 +82,10 @@ fn write_likeliest(edit out: csv.Writer, rules: Rules, diary: Diary, filled_day:
   }
 }
 
-fn write_reviews(edit out: csv.Writer, rules: Rules, diary: Diary, filled_day: FilledDay) {
-  for review in filled_day.reviews {
+fn write_reviews(edit out: csv.Writer, rules: Rules, result: DiaryResult) {
+  for review in result.filled.reviews {
     out.write_row([
-      diary.id,
+      result.diary.id,
       rules.clock.show(review.gap.start),
       rules.clock.show(review.gap.end),
       "{review.gap.minutes()}",

@@ -6,7 +6,7 @@ import ./gaps { count_gaps }
 import ./given_places { with_given_places }
 import ./groups { Group, fill_survey, find_groups, whole_survey }
 import ./model { Model }
-import ./reports { Results }
+import ./reports { DiaryResult, Results }
 import ./rules { Rules }
 
 pub type Survey {
@@ -56,14 +56,16 @@ pub fn Survey.results(self, period: PeriodMinutes?) -> Results {
     group.means(@diaries, filled_days, @rules.activities.size)
   })
 
-  Results { diaries: @recorded, filled_days, groups: means }
+  var diaries = List<DiaryResult>()
+  for at, filled in take filled_days { diaries.push(DiaryResult { diary: @recorded[at], filled }) }
+  Results { diaries, groups: means }
 }
 
 // Returns the lines that a run prints.
 pub fn Survey.summary(self, results: Results) -> List<Text> {
   complete = @diaries.count(diary => is_complete(diary.slots))
   gaps = @diaries.sum(diary => count_gaps(diary.slots))
-  reviews = results.filled_days.sum(filled_day => filled_day.reviews.size)
+  reviews = results.diaries.sum(result => result.filled.reviews.size)
   var lines: List<Text> = [
     "Diaries: {@diaries.size}, of which {complete} complete",
     "Gaps: {gaps}, of which {reviews} for review",
