@@ -39,8 +39,9 @@ test "a day with nothing recorded is filled" {
   expect is_complete(filled_day.likeliest) and filled_day.reviews == []
 }
 
+// Compares a whole filled day, with its reviews and minutes, with the oracle's list of fillings.
 // The parts of the day on each side of a stretch for review are listed separately.
-fn expect_same_as_listing_every_filling(world: World, model: Model, day: Day) {
+fn expect_day_as_listed(world: World, model: Model, day: Day) {
   filled_day = fill_day(model, day)
   for_review = List.filled_by(144, time => is_for_review(world, day, time))
   var minutes = List.filled(7, 0.0), minutes_for_review = 0, reviewed = List<Int>(), start = 0
@@ -83,7 +84,7 @@ fn expect_same_as_listing_every_filling(world: World, model: Model, day: Day) {
 test "a whole day's minutes match a list of every filling" {
   day = day_of(each("s....w", "s.e.lHs", "s.b.wE.w"), start: each(0, 20, 136))
   model = Model.learn(example_rules(), example_diaries(), each<PeriodMinutes?>(none, 120))
-  expect_same_as_listing_every_filling(example_world, model, day)
+  expect_day_as_listed(example_world, model, day)
 }
 
 test "a day with both reviewed and filled gaps matches a list of every filling" {
@@ -99,7 +100,7 @@ test "a day with both reviewed and filled gaps matches a list of every filling" 
   model = example_world.model(each<PeriodMinutes?>(none, 120))
   filled_day = fill_day(model, day)
   expect not filled_day.reviews.is_empty() and filled_day.likeliest != day
-  expect_same_as_listing_every_filling(example_world, model, day)
+  expect_day_as_listed(example_world, model, day)
 }
 
 test "days under generated rules match a list of every filling" (seed: u64) {
@@ -119,8 +120,8 @@ test "days under generated rules match a list of every filling" (seed: u64) {
   before = [0, room, rng.below(room + 1)][rng.below(3)]
   padded = moves.first_bytes(1).repeat(before) + moves + moves.last_bytes(1).repeat(room - before)
   day = slots_of(with_few_gaps(opening + padded + closing))
-  expect_same_as_listing_every_filling(world, world.model(), day)
-  expect_same_as_listing_every_filling(world, world.model([10, 120, 1440][rng.below(3)]), day)
+  expect_day_as_listed(world, world.model(), day)
+  expect_day_as_listed(world, world.model([10, 120, 1440][rng.below(3)]), day)
 }
 
 // Listing a day's fillings is slow, so the gaps after the first four become recorded travel.

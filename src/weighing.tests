@@ -4,7 +4,8 @@ import ./oracle { activity_of, valid_fillings, weight_of }
 import ./samples { day_of, is_near, slots_of }
 import ./worlds { World, anchor_at, example_world, far_world, random_world }
 
-fn expect_same_as_listing_every_filling(world: World, model: Model, letters: Str, start: Time) {
+// Compares the weighing of some slots with the oracle's list of their valid fillings.
+fn expect_weighing_as_listed(world: World, model: Model, letters: Str, start: Time) {
   slots = slots_of(letters)
   fillings = valid_fillings(world, slots)
   weighing = weigh(model, slots, start) else {
@@ -39,7 +40,7 @@ test "chosen gaps match a list of every filling" {
   ]
   for letters in cases {
     for start in [0, 21] {  // With periods of two hours, a new one begins in slot 24.
-      expect_same_as_listing_every_filling(example_world, model, letters, start)
+      expect_weighing_as_listed(example_world, model, letters, start)
     }
   }
 }
@@ -61,12 +62,7 @@ test "generated gaps match a list of every filling" (
   }
 
   model = example_world.model(if has_periods { 30 } else { none })
-  expect_same_as_listing_every_filling(
-    example_world,
-    model,
-    letters,
-    if opens_day { 0 } else { 19 },
-  )
+  expect_weighing_as_listed(example_world, model, letters, if opens_day { 0 } else { 19 })
 }
 
 test "long journeys that differ each way match a list of every filling" {
@@ -78,7 +74,7 @@ test "long journeys that differ each way match a list of every filling" {
       for recorded in max(needed - 3, 0)..=needed {
         (early, late) = ("b".repeat(recorded / 2), "f".repeat(recorded - recorded / 2))
         letters = "{anchor_at(from)}.{early}.{late}{anchor_at(to)}"
-        expect_same_as_listing_every_filling(far_world, model, letters, start: 1)
+        expect_weighing_as_listed(far_world, model, letters, start: 1)
       }
     }
   }
@@ -91,7 +87,7 @@ test "moves under generated rules match a list of every filling" (seed: u64, ope
   model = world.model()
   for from in 0..4 {
     letters = world.random_move(edit rng, from, to: rng.below(4))
-    expect_same_as_listing_every_filling(world, model, letters, if opens_day { 0 } else { 19 })
+    expect_weighing_as_listed(world, model, letters, if opens_day { 0 } else { 19 })
   }
 }
 

@@ -57,10 +57,10 @@ def make_day(rng, rules, gaps):
         day += [slot] * rng.choice([1, 2, 3, 8, 20, 60])
     for _ in range(gaps):
         start = rng.choice([0, 140, rng.randrange(144), rng.randrange(144)])
-        keeps = rng.choice(["", "", "", "activity", "place"])
+        kept = rng.choice(["", "", "", "activity", "place"])
         for time in range(start, min(start + rng.choice([1, 2, 4, 12, 30]), 144)):
             activity, place = day[time]
-            day[time] = (activity if keeps == "activity" else "", place if keeps == "place" else "")
+            day[time] = (activity if kept == "activity" else "", place if kept == "place" else "")
     return day[:144]
 
 
