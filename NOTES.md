@@ -13,9 +13,9 @@ None.
    review, and a usual place is never given where the person can't have reached it or left it in
    time.
 4. No filling has an activity in a place where it can't happen.
-5. A gap is sent for review exactly when it has no valid filling, and then it's left blank. No option
-   changes which fillings are valid, and neither an option nor `usual_places` changes which gaps go
-   for review.
+5. A gap is sent for review exactly when it has no valid filling, and then it's left blank. No
+   option changes which fillings are valid, and neither an option nor `usual_places` changes which
+   gaps go for review.
 6. The expected minutes count every valid filling by its weight, and no valid filling outweighs the
    likeliest one.
 7. Leaving out a certain place changes no minutes and no review, unless that slot is beside a move
@@ -72,4 +72,3 @@ None.
 - A report that replaces a pipe or an empty folder is private.
 - A run removes whatever has a draft's name, such as .minutes.csv.draft, unless that's an input or a
   link to one.
-- Ids and names are written as they were read, with no marks to stop a spreadsheet's formulas.
