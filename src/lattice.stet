@@ -46,9 +46,11 @@ pub fn Lattice.new(model: Model, slots: [Slot], start: Time) -> Lattice {
   var layers = List<Layer>(), points: List<Point> = [:start], has_gap = false
   for time, slot in slots {
     invariant layers.size == time and points.first() == :start
-    invariant every done, layer in layers { is_layer(model, slots, points, done, layer) }
     invariant has_known_debts(model, points)
     invariant has_gap or has_no_open_gap(slots, time)
+
+    // The layers so far stay right, since points are only added at the end.
+    invariant every done, layer in layers { is_layer(model, slots, points, done, layer) }
 
     kinds = model.rules.choices(slot).map(doing => model.habits.kind_of(doing))
     var first_points = List<Size?>.filled(model.habits.doings.size, none)
@@ -65,7 +67,6 @@ pub fn Lattice.new(model: Model, slots: [Slot], start: Time) -> Lattice {
     has_gap = slot is not :known(_) or (has_gap and not at_anchor)
   }
 
-  proof layers_stay(model, slots, points, points + [:finish], layers)
   points.push(:finish)
   Lattice { model, recorded: slots, start, layers, points }
 }

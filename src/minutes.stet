@@ -48,6 +48,8 @@ pub fn add_up(recorded: Day, filled: Day, expected_slots: [F64]) -> DayMinutes {
   for time, slot in recorded {
     invariant own.sum() + for_review + 10 * filled_slots == 10 * time
     invariant for_review == 10 * filled[..time].count(each => each.activity() is none)
+
+    // This is why no activity ends up with fewer minutes than were recorded for it.
     invariant every activity, minutes in own {
       minutes == 10 * recorded[..time].count(each => each.activity() == activity)
     }

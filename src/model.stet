@@ -52,6 +52,8 @@ pub fn Model.learn(rules: Rules, diaries: [Diary], period: PeriodMinutes? = none
   var steps = List<List<OwedId?>>()
   while steps.size < found.size {
     invariant every owed, id in ids { found.get(id) == owed }
+
+    // The rows so far stay right, since `found` only grows.
     invariant every id, row in steps { is_row(rules.journeys, habits.doings, found, id, row) }
 
     var row = List<OwedId?>()

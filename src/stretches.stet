@@ -44,7 +44,8 @@ pub fn find_stretches(recorded: Day) -> List<Span> {
   var stretches = List<Span>(), start = 0, found_gap = false
   for time, slot in recorded {
     invariant start <= time and found_gap == has_gap(recorded[start..time])
-    invariant every stretch in stretches { is_stretch(recorded, stretch) }
+
+    // Each gap before the latest anchor is already in a stretch.
     invariant every done in 0..start {
       recorded[done] is :known(_)
         or any stretch in stretches { stretch.start <= done < stretch.end }

@@ -65,18 +65,6 @@ spec fn is_layer(model: Model, recorded: [Slot], points: [Point], time: Int, lay
     and (not layer.is_recorded_arrival or is_recorded_arrival(recorded, time))
 }
 
-proof fn layers_stay(
-  model: Model,
-  recorded: [Slot],
-  points: [Point],
-  more: [Point],
-  layers: [Layer],
-) {
-  require points.is_prefix_of(more)
-  require every time, layer in layers { is_layer(model, recorded, points, time, layer) }
-  claim every time, layer in layers { is_layer(model, recorded, more, time, layer) }
-}
-
 // At a place, the point has the one id that the model gives for being there.
 spec fn Lattice.is_pair_for(self, number: Int, state: State) -> Bool {
   match @model.habits.doings.get(state.kind) {

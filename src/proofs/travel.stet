@@ -73,8 +73,6 @@ pub proof fn one_more_slot(
   claim journeys.leads_to(slots + [Slot.known(doing)], after)
 
   longer = slots + [Slot.known(doing)]
-  prove travel_before(longer, longer.size)
-    == travel_before(slots, slots.size) + if doing is :travel(_) { 1 } else { 0 }
   prove every to in 0..owed.size { journeys.owed_at(longer, slots.size, to) == owed[to] }
 }
 

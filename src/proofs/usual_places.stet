@@ -34,6 +34,7 @@ pub proof fn usual_move_has_its_travel(
       rules.journeys.required(from, to) <= later - earlier - 1
     }
   } by {
+    // Every move in a stretch is the filling's doing, so this one has its travel.
     validity.valid_stretch_has_its_travel(rules, day[stretch.start..stretch.end], filled)
     travel.move_has_its_travel(
       rules.journeys,
