@@ -5,8 +5,8 @@ import ./certain_places {
 }
 import ./day { Day, Span }
 import ./rules { Rules }
-import ./stretches { is_anchor }
 import ./soundness { fills_allowed_places, fills_required_travel, keeps_what_was_recorded }
+import ./stretches { is_anchor }
 import ./travel
 import ./usual_places { has_usual_places, with_usual_places }
 

@@ -6,7 +6,7 @@ import ./habits { Kind }
 import ./model { Model, OwedId, nothing_owed }
 import ./rules { Rules }
 import ./stretches { has_activity_and_place, is_anchor }
-import ./travel { Owed, is_too_soon }
+import ./travel { is_too_soon }
 import ./validity { fits, is_filled_move, is_valid }
 import ./weight { Weight }
 

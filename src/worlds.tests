@@ -1,7 +1,7 @@
 // Sets of rules for tests, as plain tables. The oracle reads the tables, and the program reads the
 // JSON that's written from them. All have the example's names, so `slots_of` suits each of them.
 import random
-import ./day { Doing, PeriodMinutes, Slot }
+import ./day { Doing, PeriodMinutes }
 import ./diaries { Diary }
 import ./model { Model }
 import ./rules { Rules }
